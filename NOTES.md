@@ -1,0 +1,14 @@
+# Notes
+
+## Open questions
+- **Does a set that was set aside still push out weaker sets?** We say no. A set gives way only to what is in the tree, so if A crosses B and B crosses C, then A and C are both kept. The pair B and C is still listed among all the conflicts.
+- **Which is the weaker of two sets with the same priority?** We say the one that was passed later.
+
+## Rules that must always hold
+1. The items beneath a kept set's group are exactly its members. The items beneath a split set's pieces are exactly its members too, each in one piece.
+2. A set is never split or set aside because of a lower-priority one, and a set that crosses no stronger one is kept whole.
+3. Every conflict names one item in both sets and one that is in each alone. These are the sets as I passed them, even if one was split.
+4. The list of all conflicts has every pair of sets that cross, once, and no other pair.
+5. Each group is under the smallest group that contains it, and each item is at the deepest group that has it.
+6. Sets with the same members share one group.
+7. A set is split into as few pieces as the stronger sets allow.

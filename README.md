@@ -1,0 +1,2 @@
+# hierarchy
+Arranges named sets of any items into a tree by containment. SPEC.md describes it.
