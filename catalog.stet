@@ -4,20 +4,21 @@
 import ./hierarchy { DuplicateName, NamedSet }
 
 pub type Catalog<Item: Key + Copy + Owned> {
-  // Every item once, in the order of first mention. An item's position here is its number.
+  // Every item once. An item's position here is its number.
   pub readonly items: Set<Item>,
-  // The numbers of each set's items, in the order that the sets were given.
-  pub readonly members: List<Set<Size>>,
   // The sets' positions, strongest first.
   pub readonly ranking: List<Size>,
+  // The numbers of each set's items, in the order of the ranking.
+  pub readonly members: List<Set<Size>>,
 }
 
 pub fn Catalog.new(sets: [NamedSet<Item>]) -> Catalog<Item> fails DuplicateName {
   check_names(sets)
 
+  ranking = rank(sets)
   var items = Set<Item>(), members = List<Set<Size>>()
-  for set in sets { members.push(number(edit items, set.items)) }
-  Catalog { items, members, ranking: rank(sets) }
+  for position in ranking { members.push(number(edit items, sets[position].items)) }
+  Catalog { items, ranking, members }
 }
 
 // Results name their sets, so a repeated name would make them ambiguous.

@@ -1,0 +1,53 @@
+// Finds the sets that cross. Items are numbers here, and a set is known by its rank, which is its
+// position in a list that has the strongest first.
+
+pub data Crossing {
+  stronger: Size,
+  weaker: Size,
+  in_both: Size,
+  only_in_stronger: Size,
+  only_in_weaker: Size,
+}
+
+// Given an item that two sets share, returns none if one of them contains the other. Each search
+// passes over shared items only, so a small set is quickly compared with a huge one.
+pub fn crossing_at(sets: [Set<Size>], stronger: Size, weaker: Size, in_both: Size) -> Crossing? {
+  only_in_stronger = try first_outside(sets[stronger], sets[weaker])
+  only_in_weaker = try first_outside(sets[weaker], sets[stronger])
+  Crossing { stronger, weaker, in_both, only_in_stronger, only_in_weaker }
+}
+
+fn first_outside(set: Set<Size>, other: Set<Size>) -> Size? {
+  for item in set {
+    if not other.has(item) { return item }
+  }
+
+  none
+}
+
+// Returns every pair that crosses, ordered by the weaker set and then by the stronger.
+pub fn crossings(sets: [Set<Size>], item_count: Size) -> List<Crossing> {
+  var found = List<Crossing>()
+
+  // For each item, the sets so far that have it.
+  var holders = List.filled(item_count, List<Size>())
+  for weaker, set in sets {
+    for (stronger, in_both) in overlaps(holders, set) {
+      if crossing_at(sets, stronger, weaker, in_both) is some(crossing) { found.push(crossing) }
+    }
+
+    for item in set { holders[item].push(weaker) }
+  }
+
+  found
+}
+
+// Returns each holder that overlaps the set, in order, with an item that they share.
+fn overlaps(holders: [List<Size>], set: Set<Size>) -> List<(Size, Size)> {
+  var shared_with = Map<Size, Size>()
+  for item in set {
+    for holder in holders[item] { _ = shared_with.get_or_insert(holder, item) }
+  }
+
+  shared_with.into_list().sorted_by(((holder, _)) => holder)
+}
