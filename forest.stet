@@ -53,3 +53,31 @@ pub fn Forest.graft(edit self, parent: Size?, piece: Piece) -> Size {
   for child in piece.groups { @groups[child].parent = group }
   group
 }
+
+// Returns the oldest group that a set crosses, given its pieces, or none if the set fits.
+//
+// The set crosses the groups that are above some of its pieces and not above all of them. Those are
+// the ones passed in climbing from each piece to the place where they all meet.
+pub fn Forest.oldest_crossed(self, pieces: Pieces) -> Size? {
+  if pieces.is_empty() { return none }
+
+  var meeting = copy pieces.key_at(0), oldest: Size? = none
+  for place, _ in pieces {
+    var other = place
+    while other != meeting {
+      // A parent is larger than its children, so the smaller of the two is below where they meet.
+      if @is_smaller(meeting, other) { swap(edit meeting, edit other) }
+      group = other else panic("the top isn't smaller than a group")
+      oldest = min(oldest else group, group)
+      other = @groups[group].parent
+    }
+  }
+
+  oldest
+}
+
+fn Forest.is_smaller(self, a: Size?, b: Size?) -> Bool {
+  group = a else return false
+  other = b else return true
+  @groups[group].size < @groups[other].size
+}

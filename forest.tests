@@ -34,3 +34,15 @@ test "a set is cut at the borders that it crosses, and keeps the groups that it 
 }
 
 test "an empty set has no pieces" { expect Forest.new(2).cut(Set<Size>()).is_empty() }
+
+test "the oldest crossed group may be above the pieces, but doesn't contain the set" {
+  var forest = Forest.new(7)
+  expect forest.add([0, 1, 2, 3, 4, 5]) == [0]
+  expect forest.add([0, 1, 2]) == [1]
+  expect forest.add([0, 1]) == [2]
+  expect forest.add([3, 4]) == [3]
+  expect forest.oldest_crossed(forest.cut(Set<Size>.of([3, 0]))) == 1
+  expect forest.oldest_crossed(forest.cut(Set<Size>.of([2, 0]))) == 2
+  expect forest.oldest_crossed(forest.cut(Set<Size>.of([3, 0, 6]))) == 0
+  expect forest.oldest_crossed(forest.cut(Set<Size>.of([3, 4, 5]))) is none
+}
