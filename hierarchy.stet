@@ -13,6 +13,10 @@ import ./placement { Placement, lay_out }
 // item that's listed twice counts once.
 pub data NamedSet<Item: Owned> { name: Text, items: List<Item>, priority: Int = 0 }
 
+// What to do with a set that crosses a stronger one in the tree: leave it out, or cut it into the
+// fewest pieces that fit.
+pub type OnConflict = set_aside | split
+
 pub data DuplicateName { name: Text }
 
 DuplicateName is Shown {
@@ -25,6 +29,8 @@ pub type GroupId = Size
 pub data Group<Item: Owned> {
   // The sets that have exactly this group's members, strongest first.
   names: List<Text>,
+  // The split sets that this group is a piece of, strongest first.
+  piece_of: List<Text>,
   // The smallest group that contains this one, or none for a root.
   parent: GroupId?,
   children: List<GroupId>,
@@ -36,7 +42,11 @@ pub data Group<Item: Owned> {
 
 // What became of a set. The conflict is with the strongest set that was in its way. An empty set
 // has no group, since every group contains it.
-pub type Outcome<Item: Owned> = kept(GroupId) | set_aside(Conflict<Item>) | empty
+pub type Outcome<Item: Owned> =
+  | kept(GroupId)
+  | split(List<GroupId>, Conflict<Item>)
+  | set_aside(Conflict<Item>)
+  | empty
 
 pub type Hierarchy<Item: Key + Copy + Owned> {
   // The groups of stronger sets come first, here and among the roots and each group's children.
@@ -51,17 +61,24 @@ pub type Hierarchy<Item: Key + Copy + Owned> {
   homes: List<GroupId?>,
 }
 
-// Nests each set under the smallest one that contains it. A set that crosses a stronger one in the
-// tree is set aside.
-pub fn arrange<Item: Key + Copy + Owned>(sets: [NamedSet<Item>]) -> Hierarchy<Item>
-    fails DuplicateName {
+// Nests each set under the smallest one that contains it, and places each item at its deepest
+// group.
+pub fn arrange<Item: Key + Copy + Owned>(
+  sets: [NamedSet<Item>],
+  on_conflict: OnConflict = :set_aside,
+) -> Hierarchy<Item> fails DuplicateName {
   catalog = Catalog.new(sets)
-  layout = lay_out(catalog.members, catalog.items.size)
+  layout = lay_out(catalog.members, catalog.items.size, on_conflict)
 
   var groups = groups_of(layout.forest, catalog.items), outcomes = Map<Text, Outcome<Item>>()
   for rank, placement in layout.placements {
     name = sets[catalog.ranking[rank]].name
-    if placement is :kept(group) { groups[group].names.push(name) }
+    match placement {
+      :kept(group) => groups[group].names.push(name)
+      :split(pieces, _) => for piece in pieces { groups[piece].piece_of.push(name) }
+      :set_aside(_) | :empty => {}
+    }
+
     outcomes[name] = outcome_of(placement, sets, catalog)
   }
 
@@ -81,7 +98,14 @@ pub fn arrange<Item: Key + Copy + Owned>(sets: [NamedSet<Item>]) -> Hierarchy<It
 // names.
 fn groups_of<Item: Key + Copy + Owned>(forest: Forest, items: Set<Item>) -> List<Group<Item>> {
   var groups = forest.groups.map(node => {
-    Group<Item> { names: [], parent: node.parent, children: [], items: [], size: node.size }
+    Group<Item> {
+      names: [],
+      piece_of: [],
+      parent: node.parent,
+      children: [],
+      items: [],
+      size: node.size,
+    }
   })
 
   for id, node in forest.groups {
@@ -102,6 +126,7 @@ fn outcome_of<Item: Key + Copy + Owned>(
 ) -> Outcome<Item> {
   match placement {
     :kept(group) => :kept(group)
+    :split(pieces, crossing) => :split(pieces, describe(crossing, sets, catalog))
     :set_aside(crossing) => :set_aside(describe(crossing, sets, catalog))
     :empty => :empty
   }

@@ -33,9 +33,23 @@ test "each set is under the smallest one that contains it, and each item at its 
   tree = arrange([set("staff", "ann bo cy di"), set("web", "ann"), set("dev", "ann bo cy")])
   expect tree.roots == [0] and tree.unplaced.is_empty()
   expect tree.groups == [
-    Group<Text> { names: ["staff"], parent: none, children: [2], items: ["di"], size: 4 },
-    Group<Text> { names: ["web"], parent: 2, children: [], items: ["ann"], size: 1 },
-    Group<Text> { names: ["dev"], parent: 0, children: [1], items: ["bo", "cy"], size: 3 },
+    Group<Text> {
+      names: ["staff"],
+      piece_of: [],
+      parent: none,
+      children: [2],
+      items: ["di"],
+      size: 4,
+    },
+    Group<Text> { names: ["web"], piece_of: [], parent: 2, children: [], items: ["ann"], size: 1 },
+    Group<Text> {
+      names: ["dev"],
+      piece_of: [],
+      parent: 0,
+      children: [1],
+      items: ["bo", "cy"],
+      size: 3,
+    },
   ]
   expect tree.group_of("ann") == 1 and tree.group_of("zed") is none
   expect tree.members(0) == ["di", "bo", "cy", "ann"]
@@ -64,4 +78,40 @@ test "an empty set has no group, and no sets make an empty tree" {
   tree = arrange([set("a", "")])
   expect tree.outcomes["a"] is :empty and tree.groups.is_empty()
   expect arrange(List<NamedSet<Text>>()).outcomes.is_empty()
+}
+
+fn pieces_of(tree: Hierarchy<Text>, name: Str) -> List<List<Text>> {
+  :split(pieces, _) = tree.outcomes[name] else panic("{name} wasn't split")
+  pieces.map(piece => tree.members(piece))
+}
+
+test "a set is split along the borders that it crosses" {
+  tree = arrange([set("a", "1 2"), set("b", "3 4"), set("c", "2 3 5 6")], :split)
+  expect pieces_of(tree, "c") == [["2"], ["3"], ["5", "6"]]
+  expect tree.groups.map(group => group.parent) == [none, none, 0, 1, none]
+  expect tree.groups[2].piece_of == ["c"] and tree.groups[2].names.is_empty()
+}
+
+test "a piece shares its group with an identical set" {
+  tree = arrange([set("a", "1 2"), set("b", "2"), set("c", "2 3"), set("d", "3")], :split)
+  expect tree.groups.map(group => group.names) == [["a"], ["b"], ["d"]]
+  expect tree.groups.map(group => group.piece_of) == [[], ["c"], ["c"]]
+}
+
+test "a set that crosses a split set and none of its pieces is kept" {
+  tree = arrange([set("a", "1 2"), set("b", "2 3"), set("c", "1 2 4")], :split)
+  expect tree.outcomes["c"] is :kept(_)
+}
+
+test "a conflict with a piece is about the whole set" {
+  // c crosses b's piece {3, 4}. Its item 2 is outside that piece, but not outside b.
+  tree = arrange([set("a", "1 2"), set("b", "2 3 4"), set("c", "2 1 3")], :split)
+  expect tree.outcomes["c"] is :split(_, conflict)
+    and conflict.stronger == "b"
+    and conflict.only_in_weaker == "1"
+}
+
+test "a set inside a split set conflicts with what split it" {
+  tree = arrange([set("a", "1 2"), set("b", "2 3 4"), set("c", "3 2")], :split)
+  expect tree.outcomes["c"] is :split(_, conflict) and conflict.stronger == "a"
 }

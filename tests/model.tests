@@ -47,3 +47,44 @@ pub fn crossing_pairs(sets: [NamedSet<Int>]) -> List<(Text, Text)> {
 pub fn set_named(sets: [NamedSet<Int>], name: Str) -> NamedSet<Int> {
   sets.first_where(set => set.name == name) else panic("no set is named {name}")
 }
+
+// A set of Items, with one bit for each.
+pub type Bits = Int
+
+pub fn bits(items: [Int]) -> Bits {
+  var all = 0
+  for item in items { all |= 1 << item }
+  all
+}
+
+pub fn is_subset(inner: Bits, outer: Bits) -> Bool { inner & outer == inner }
+
+fn fits_with(a: Bits, b: Bits) -> Bool { a & b == 0 or is_subset(a, b) or is_subset(b, a) }
+
+// `groups` is in order, and `rival` is the strongest set that had a group in the way.
+pub data Fate { name: Text, groups: List<Bits>, rival: Text? }
+
+// Returns what becomes of each set, strongest first.
+pub fn fates(sets: [NamedSet<Int>], may_split: Bool) -> List<Fate> {
+  var fates = List<Fate>()
+  for set in strongest_first(sets) {
+    members = bits(set.items)
+    rival = fates.first_where(fate => fate.groups.any(group => not fits_with(group, members)))
+    groups = if rival is none or may_split { largest_parts(members, fates) } else { [] }
+    fate = Fate { name: set.name, groups, rival: rival?.name }
+    fates.push(fate)
+  }
+
+  fates
+}
+
+// Tries every part of a set, and returns those that fit and aren't inside another that does.
+fn largest_parts(members: Bits, stronger: [Fate]) -> List<Bits> {
+  var largest = List<Bits>()
+  for part in reverse 1..members + 1 {
+    if not is_subset(part, members) or largest.any(larger => is_subset(part, larger)) { continue }
+    if stronger.all(fate => fate.groups.all(group => fits_with(group, part))) { largest.push(part) }
+  }
+
+  largest.reversed()
+}

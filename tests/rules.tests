@@ -1,7 +1,7 @@
 // Checks the rules in NOTES.md on generated sets.
 
-import hierarchy { Conflict, NamedSet }
-import ./model { Drawn }
+import hierarchy { Conflict, Hierarchy, NamedSet, OnConflict, Outcome }
+import ./model { Bits, Drawn, Fate, Priority }
 
 fn expect_real(conflict: Conflict<Int>, sets: [NamedSet<Int>]) {
   stronger = model.set_named(sets, conflict.stronger)
@@ -19,4 +19,100 @@ test "all_conflicts has exactly the pairs that cross" (drawn: List<Drawn>) {
   conflicts = hierarchy.all_conflicts(sets)
   expect conflicts.map(found => (found.stronger, found.weaker)) == model.crossing_pairs(sets)
   for conflict in conflicts { expect_real(conflict, sets) }
+}
+
+fn fate_of(tree: Hierarchy<Int>, name: Str) -> Fate {
+  match tree.outcomes[name] {
+    :kept(group) => Fate { name, groups: [bits_of(tree, group)], rival: none }
+    :split(pieces, conflict) => {
+      groups = pieces.map(piece => bits_of(tree, piece)).sorted()
+      Fate { name, groups, rival: conflict.stronger }
+    }
+    :set_aside(conflict) => Fate { name, groups: [], rival: conflict.stronger }
+    :empty => Fate { name, groups: [], rival: none }
+  }
+}
+
+fn bits_of(tree: Hierarchy<Int>, group: Size) -> Bits { model.bits(tree.members(group)) }
+
+fn expect_outcomes(tree: Hierarchy<Int>, sets: [NamedSet<Int>], on_conflict: OnConflict) {
+  fates = model.fates(sets, on_conflict is :split)
+  expect tree.outcomes.keys().map(name => fate_of(tree, name)) == fates
+  for name, outcome in tree.outcomes {
+    if outcome is :split(_, conflict) | :set_aside(conflict) {
+      expect conflict.weaker == name
+      expect_real(conflict, sets)
+    }
+  }
+
+  // The tree has each of those groups once, and no others.
+  expected = Set.of(fates.flat_map(fate => fate.groups)).keys().sorted()
+  expect List.filled_by(tree.groups.size, id => bits_of(tree, id)).sorted() == expected
+
+  for id, group in tree.groups {
+    owners = fates.filter(fate => fate.groups.has(bits_of(tree, id)))
+    expect group.names == owners.filter(fate => fate.rival is none).map(fate => fate.name)
+    expect group.piece_of == owners.filter(fate => fate.rival is not none).map(fate => fate.name)
+  }
+}
+
+fn expect_shape(tree: Hierarchy<Int>, sets: [NamedSet<Int>]) {
+  ids = List<Size>.filled_by(tree.groups.size, id => id)
+  members = ids.map(id => bits_of(tree, id))
+  expect tree.roots == ids.filter(id => tree.groups[id].parent is none)
+  for id, group in tree.groups {
+    containers = ids.filter(other => other != id and model.is_subset(members[id], members[other]))
+    expect group.parent == containers.min_by(other => tree.groups[other].size)
+    expect group.children == ids.filter(other => tree.groups[other].parent == id)
+    expect group.size == tree.members(id).size and group.size == Set.of(tree.members(id)).size
+  }
+
+  for item in 0..8 {
+    holders = ids.filter(id => model.is_subset(1 << item, members[id]))
+    deepest = holders.min_by(id => tree.groups[id].size)
+    expect tree.group_of(item) == deepest
+    for id, group in tree.groups { expect group.items.has(item) == (deepest == id) }
+
+    is_unplaced = deepest is none and sets.any(set => set.items.has(item))
+    expect tree.unplaced.count(other => other == item) == Int(is_unplaced)
+  }
+}
+
+fn expect_rules(sets: [NamedSet<Int>], on_conflict: OnConflict) {
+  tree = hierarchy.arrange(sets, on_conflict)
+  expect_outcomes(tree, sets, on_conflict)
+  expect_shape(tree, sets)
+}
+
+test "generated sets are arranged as the model says" (drawn: List<Drawn>, on_conflict: OnConflict) {
+  expect_rules(model.named(drawn), on_conflict)
+}
+
+test "so is every choice of three sets of four items" {
+  subsets = List.filled_by(16, bits => Drawn {
+    items: List<model.Item>.filled_by(4, item => item).filter(item => (bits >> item) & 1 == 1),
+    priority: 0,
+  })
+
+  for a in subsets {
+    for b in subsets {
+      for c in subsets {
+        for on_conflict in OnConflict.all { expect_rules(model.named([a, b, c]), on_conflict) }
+      }
+    }
+  }
+}
+
+test "taking out lower-priority sets changes nothing for the rest" (
+  drawn: List<Drawn>,
+  lowest: Priority,
+  on_conflict: OnConflict,
+) {
+  sets = model.named(drawn)
+  stronger = sets.filter(set => set.priority >= lowest)
+  with_all = hierarchy.arrange(sets, on_conflict)
+  alone = hierarchy.arrange(stronger, on_conflict)
+  for set in stronger {
+    expect with_all.outcomes[set.name] == alone.outcomes[set.name]
+  }
 }
