@@ -2,7 +2,7 @@
 
 pub module
 
-part conflicts
+part conflicts, outline
 
 import ./catalog { Catalog }
 import ./crossing { Crossing, crossings }

@@ -115,3 +115,35 @@ test "a set inside a split set conflicts with what split it" {
   tree = arrange([set("a", "1 2"), set("b", "2 3 4"), set("c", "3 2")], :split)
   expect tree.outcomes["c"] is :split(_, conflict) and conflict.stronger == "a"
 }
+
+test "an outline shows the tree, and then all that didn't go in whole" {
+  sets = [set("a", "1 2"), set("b", "2"), set("c", "2 3"), set("d", "2 1"), set("e", "")]
+  expect arrange(sets).outline() == """
+    a = d: 1
+      b: 2
+    ! Set aside because c crosses a: 2 is in both, 3 only in c, and 1 only in a
+    ! e is empty
+    ! In no group: 3
+
+    """
+  expect arrange(sets, :split).outline() == """
+    a = d: 1
+      b = part of c: 2
+    part of c: 3
+    ! Split in 2 because c crosses a: 2 is in both, 3 only in c, and 1 only in a
+    ! e is empty
+
+    """
+}
+
+data Seat { row: Int, letter: Char }
+
+test "an item can be a record" {
+  window = Seat { row: 1, letter: 'A' }
+  aisle = Seat { row: 1, letter: 'C' }
+  tree = arrange([
+    NamedSet<Seat> { name: "row 1", items: [window, aisle] },
+    NamedSet<Seat> { name: "window", items: [window] },
+  ])
+  expect tree.group_of(window) == 1 and tree.group_of(aisle) == 0
+}

@@ -1,0 +1,35 @@
+part of hierarchy
+
+// Draws the tree for a person to read, with a line for each group and the items directly in it.
+// Then it says what was split, set aside or empty, so that nothing is left out silently.
+pub fn Hierarchy.outline<Item: Key + Copy + Owned + Shown>(self) -> Text {
+  var text = ""
+
+  // A tree can be thousands of groups deep, so this keeps its own stack.
+  var stack = @roots.reversed().map(root => (root, 0))
+  while stack.pop() is some((id, depth)) {
+    group = @groups[id]
+    text.add("{"  ".repeat(depth)}{title(group)}")
+    if not group.items.is_empty() { text.add(": {listed(group.items)}") }
+    text.add("\n")
+    for child in reverse group.children { stack.push((child, depth + 1)) }
+  }
+
+  for name, outcome in @outcomes {
+    match outcome {
+      :kept(_) => {}
+      :split(pieces, conflict) => text.add("! Split in {pieces.size} because {conflict}\n")
+      :set_aside(conflict) => text.add("! Set aside because {conflict}\n")
+      :empty => text.add("! {name} is empty\n")
+    }
+  }
+
+  if not @unplaced.is_empty() { text.add("! In no group: {listed(@unplaced)}\n") }
+  text
+}
+
+fn title<Item: Owned>(group: Group<Item>) -> Text {
+  (group.names + group.piece_of.map(name => "part of {name}")).join(" = ")
+}
+
+fn listed<Item: Shown>(items: [Item]) -> Text { items.map(item => "{item}").join(", ") }
