@@ -1,0 +1,72 @@
+// Arranges about a million memberships in each of the shapes that could make the package slow.
+
+import hierarchy { Hierarchy, NamedSet }
+
+fn range(name: Str, from: Int, to: Int) -> NamedSet<Int> {
+  NamedSet { name, items: List.filled_by(to - from, at => from + at) }
+}
+
+fn check(is_right: Bool, what: Str) {
+  if not is_right { panic("wrong: {what}") }
+}
+
+fn kept_count(tree: Hierarchy<Int>) -> Int {
+  tree.outcomes.count((_, outcome) => outcome is :kept(_))
+}
+
+fn deep_chain() {
+  sets = List.filled_by(1_500, at => range("first {at + 1}", 0, at + 1))
+  tree = hierarchy.arrange(sets)
+  check(kept_count(tree) == 1_500 and tree.roots == [1_499], "the chain's root")
+  check(tree.members(1_499).size == 1_500, "the root's members")
+  check(tree.outline().lines().size == 1_500, "the chain's outline")
+  check(hierarchy.all_conflicts(sets).is_empty(), "the chain's conflicts")
+}
+
+fn one_set_across_many() {
+  var sets = List.filled_by(300_000, at => range("pair {at}", 2 * at, 2 * at + 2))
+  sets.push(NamedSet { name: "even", items: List.filled_by(300_000, at => 2 * at) })
+  tree = hierarchy.arrange(sets, :split)
+  check(tree.outcomes["even"] is :split(pieces, _) and pieces.size == 300_000, "the pieces")
+  check(hierarchy.all_conflicts(sets).size == 300_000, "a conflict with each pair")
+}
+
+fn many_sets_across_one() {
+  var sets: List<NamedSet<Int>> = [range("huge", 0, 400_000)]
+  for at in 0..300_000 {
+    sets.push(NamedSet { name: "pair {at}", items: [at, -1 - at] })
+  }
+
+  tree = hierarchy.arrange(sets)
+  check(kept_count(tree) == 1 and tree.unplaced.size == 300_000, "what's set aside")
+  check(hierarchy.all_conflicts(sets).size == 300_000, "a conflict with each pair")
+}
+
+fn many_sets_across_a_chain() {
+  var sets = List.filled_by(1_000, at => range("first {at + 1}", 0, at + 1))
+  for at in 0..250_000 {
+    sets.push(NamedSet { name: "pair {at}", items: [0, -1 - at] })
+  }
+
+  check(hierarchy.arrange(sets, :split).groups.size == 251_000, "the groups")
+}
+
+fn many_identical_sets() {
+  sets = List.filled_by(10_000, at => range("copy {at}", 0, 100))
+  tree = hierarchy.arrange(sets)
+  check(tree.groups.size == 1 and tree.groups[0].names.size == 10_000, "the merged group")
+}
+
+fn timed<E>(name: Str, run: fn() fails E) {
+  start = Clock.monotonic()
+  run()
+  Console.print("{name}: {Clock.monotonic() - start}")
+}
+
+fn main() {
+  timed("a deep chain", () => deep_chain())
+  timed("one set across many", () => one_set_across_many())
+  timed("many sets across one", () => many_sets_across_one())
+  timed("many sets across a chain", () => many_sets_across_a_chain())
+  timed("many identical sets", () => many_identical_sets())
+}
