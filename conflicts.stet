@@ -20,11 +20,15 @@ Conflict<Item: Owned + Shown> is Shown {
 // Returns one conflict for every pair of sets that cross, whether or not either would be kept. They
 // are ordered by their weaker set and then by their stronger one, strongest first.
 //
-// This compares every two sets that share an item, so an item that's in n sets takes n² steps.
+// Each set that doesn't fit in the tree is compared with every set that it overlaps.
 pub fn all_conflicts<Item: Key + Copy + Owned>(sets: [NamedSet<Item>]) -> List<Conflict<Item>>
     fails DuplicateName {
   catalog = Catalog.new(sets)
-  crossings(catalog.members, catalog.items.size).map(found => describe(found, sets, catalog))
+
+  // Sets that are in one tree can't cross, so a deep hierarchy with few conflicts is quick.
+  layout = lay_out(catalog.members, catalog.items.size, :set_aside)
+  fits = layout.placements.map(placement => placement is :kept(_))
+  crossings(catalog.members, catalog.items.size, fits).map(found => describe(found, sets, catalog))
 }
 
 fn describe<Item: Key + Copy + Owned>(

@@ -25,21 +25,29 @@ fn first_outside(set: Set<Size>, other: Set<Size>) -> Size? {
   none
 }
 
-// Returns every pair that crosses, ordered by the weaker set and then by the stronger.
-pub fn crossings(sets: [Set<Size>], item_count: Size) -> List<Crossing> {
+// Returns every pair that crosses, ordered by the weaker set and then by the stronger. No two
+// sets that are marked in `fits` may cross, and such pairs aren't compared.
+pub fn crossings(sets: [Set<Size>], item_count: Size, fits: [Bool]) -> List<Crossing> {
   var found = List<Crossing>()
 
-  // For each item, the sets so far that have it.
+  // For each item, the sets so far that have it, and those of them that don't fit.
   var holders = List.filled(item_count, List<Size>())
+  var misfits = List.filled(item_count, List<Size>())
   for weaker, set in sets {
-    for (stronger, in_both) in overlaps(holders, set) {
+    candidates = if fits[weaker] { overlaps(misfits, set) } else { overlaps(holders, set) }
+    for (stronger, in_both) in candidates {
       if crossing_at(sets, stronger, weaker, in_both) is some(crossing) { found.push(crossing) }
     }
 
-    for item in set { holders[item].push(weaker) }
+    add_holder(edit holders, set, weaker)
+    if not fits[weaker] { add_holder(edit misfits, set, weaker) }
   }
 
   found
+}
+
+fn add_holder(edit holders: [List<Size>], set: Set<Size>, rank: Size) {
+  for item in set { holders[item].push(rank) }
 }
 
 // Returns each holder that overlaps the set, in order, with an item that they share.

@@ -55,6 +55,7 @@ fn many_identical_sets() {
   sets = List.filled_by(10_000, at => range("copy {at}", 0, 100))
   tree = hierarchy.arrange(sets)
   check(tree.groups.size == 1 and tree.groups[0].names.size == 10_000, "the merged group")
+  check(hierarchy.all_conflicts(sets).is_empty(), "the copies' conflicts")
 }
 
 fn timed<E>(name: Str, run: fn() fails E) {
