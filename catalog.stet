@@ -1,6 +1,7 @@
 // Checks the caller's sets and numbers their items, so that the rest of the work compares numbers,
 // whatever an item is.
 
+import ./crossing { are_numbered }
 import ./hierarchy { DuplicateName, NamedSet }
 
 pub type Catalog<Item: Key + Copy + Owned> {
@@ -11,6 +12,7 @@ pub type Catalog<Item: Key + Copy + Owned> {
   // The numbers of each set's items, in the order of the ranking.
   pub readonly members: List<Set<Size>>,
 }
+  claim are_numbered(@members, @items.size)
 
 pub fn Catalog.new(sets: [NamedSet<Item>]) -> Catalog<Item> fails DuplicateName {
   check_names(sets)
@@ -31,6 +33,8 @@ fn check_names<Item: Owned>(sets: [NamedSet<Item>]) fails DuplicateName {
 
 // Returns the numbers of these items, and gives the next number to each that's new.
 fn number<Item: Key + Copy + Owned>(edit known: Set<Item>, items: [Item]) -> Set<Size> {
+  claim known.size >= old known.size and every position in result { position < known.size }
+
   var numbers = Set<Size>()
   for item in items {
     if known.position(item) is some(position) {

@@ -9,6 +9,12 @@ pub data Crossing {
   only_in_weaker: Size,
 }
 
+pub spec fn are_numbered(sets: [Set<Size>], item_count: Int) -> Bool {
+  every set in sets {
+    every item in set { item < item_count }
+  }
+}
+
 // Given an item that two sets share, returns none if one of them contains the other. Each search
 // passes over shared items only, so a small set is quickly compared with a huge one.
 pub fn crossing_at(sets: [Set<Size>], stronger: Size, weaker: Size, in_both: Size) -> Crossing? {
