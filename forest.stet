@@ -4,7 +4,7 @@
 // as it is comes out as one piece. Both take time in proportion to the set's size, however large or
 // deep the tree is.
 
-part proofs/paths, proofs/pieces
+part proofs/paths, proofs/pieces, proofs/crossed
 
 // `size` counts all the items beneath the group. A group at the top has no parent.
 pub data Node { parent: Size?, size: Size }
@@ -256,6 +256,13 @@ pub spec fn Forest.count_holding(self, groups: [Size], item: Int) -> Int {
   groups.count(group => @holds(group, item))
 }
 
+// The group has exactly the items of one of these pieces, which were cut in the earlier forest.
+pub spec fn Forest.is_one_piece(self, group: Int, earlier: Forest, pieces: Pieces) -> Bool {
+  any place: Size? {
+    every item: Size { @holds(group, item) == earlier.is_at(pieces, place, item) }
+  }
+}
+
 // Grafts each piece, and returns their groups in order.
 pub fn Forest.graft_all(edit self, pieces: Pieces) -> List<Size> {
   proved require @are_pieces(pieces) and @leave_room(pieces, none)
@@ -265,8 +272,14 @@ pub fn Forest.graft_all(edit self, pieces: Pieces) -> List<Size> {
     @count_holding(result, item) == Int((old self).is_in_any(pieces, item))
   }
 
+  claim every group in old @groups.size..@groups.size { @is_one_piece(group, old self, pieces) }
+
   var groups = List<Size>()
   for parent, piece in pieces {
+    invariant every group in old @groups.size..@groups.size {
+      @is_one_piece(group, old self, pieces)
+    }
+
     invariant @extends(old self) and every group in groups { group < @groups.size }
     invariant every item, home in old @homes {
       if _rest.has(home) { @homes[item] == home }
@@ -296,28 +309,146 @@ pub fn Forest.graft_all(edit self, pieces: Pieces) -> List<Size> {
   groups.sorted()
 }
 
+// The group and the set share an item, and each has one that the other lacks.
+pub spec fn Forest.crosses(self, group: Int, set: Set<Size>) -> Bool {
+  (any item: Size { @holds(group, item) and set.has(item) })
+    and (any item: Size { @holds(group, item) and not set.has(item) })
+    and any item: Size { not @holds(group, item) and set.has(item) }
+}
+
+// The group is above some of the pieces, and not above all of them.
+pub spec fn Forest.separates(self, group: Int, pieces: Pieces) -> Bool {
+  (any place: Size? { pieces.has(place) and is_within(@groups, place, group) })
+    and any place: Size? { pieces.has(place) and not is_within(@groups, place, group) }
+}
+
 // Returns the oldest group that a set crosses, given its pieces, or none if the set fits.
 //
-// The set crosses the groups that are above some of its pieces and not above all of them. Those are
-// the ones passed in climbing from each piece to the place where they all meet.
+// The set crosses the groups that separate its pieces. Those are the ones passed in climbing from
+// each piece to the place where they all meet.
 pub fn Forest.oldest_crossed(self, pieces: Pieces) -> Size? {
-  claim if result is none { pieces.size <= 1 }
-
-  if pieces.size <= 1 { return none }
-
-  var meeting = copy pieces.key_at(0), oldest: Size? = none
-  for place, _ in pieces {
-    var other = place
-    while other != meeting {
-      // A parent is larger than its children, so the smaller of the two is below where they meet.
-      if @is_smaller(meeting, other) { swap(edit meeting, edit other) }
-      group = other else panic("the top isn't smaller than a group")
-      oldest = min(oldest else group, group)
-      other = @groups[group].parent
-    }
+  proved require every place: Size? {
+    if pieces.has(place) { @is_place(place) }
   }
 
-  oldest else panic("two pieces have the same parent")
+  claim if result is some(oldest) {
+    oldest < @groups.size
+      and @separates(oldest, pieces)
+      and every older in 0..oldest { not @separates(older, pieces) }
+  } else {
+    pieces.size <= 1
+  }
+
+  if pieces.is_empty() { return none }
+
+  var meeting = copy pieces.key_at(0), oldest: Size? = none
+  spec first = meeting
+  for place, _ in pieces {
+    invariant @is_place(meeting)
+      and if oldest is some(group) {
+        group < @groups.size and @separates(group, pieces)
+      } else {
+        meeting == first
+      }
+
+    invariant every group: Size {
+      if is_within(@groups, meeting, group) { is_within(@groups, first, group) }
+    }
+
+    invariant every group: Size {
+      is_within(@groups, meeting, group)
+        or is_no_later(oldest, group)
+        or not is_within(@groups, first, group)
+    }
+
+    invariant every group: Size {
+      is_within(@groups, meeting, group)
+        or any done: Size? { pieces.has(done) and not is_within(@groups, done, group) }
+    }
+
+    invariant every done: Size? {
+      if pieces.has(done) and not _rest.has(done) {
+        (oldest is not none or done == first) and every group: Size {
+          is_no_later(oldest, group)
+            or is_within(@groups, done, group) == is_within(@groups, first, group)
+        }
+      }
+    }
+
+    (next, passed) = @meet(meeting, place)
+    meeting = next
+    oldest = earlier_of(oldest, passed)
+  }
+
+  prove if pieces.size > 1 { pieces.has(pieces.key_at(1)) and pieces.key_at(1) != first }
+  oldest
+}
+
+// Climbs from two places until they meet. Returns that place, and the oldest group that was passed.
+fn Forest.meet(self, a: Size?, b: Size?) -> (Size?, Size?) {
+  proved require @is_place(a) and @is_place(b)
+  claim @is_place(result.0)
+  claim every group: Size {
+    is_within(@groups, result.0, group)
+      == (is_within(@groups, a, group) and is_within(@groups, b, group))
+  }
+
+  claim every group: Size {
+    is_no_later(result.1, group) or is_within(@groups, a, group) == is_within(@groups, b, group)
+  }
+
+  claim if result.1 is some(group) {
+    group < @groups.size and is_within(@groups, a, group) != is_within(@groups, b, group)
+  } else {
+    a == b and result.0 == a
+  }
+
+  var low = copy a, high = copy b, oldest: Size? = none
+  while low != high {
+    invariant @is_place(low) and @is_place(high)
+    invariant every group: Size {
+      above_a = is_within(@groups, a, group)
+      above_b = is_within(@groups, b, group)
+      above_low = is_within(@groups, low, group)
+      above_high = is_within(@groups, high, group)
+      (above_low and above_high) == (above_a and above_b)
+        and if above_low or above_high {
+          above_a or above_b
+        } else {
+          is_no_later(oldest, group) or not (above_a or above_b)
+        }
+    }
+
+    invariant if oldest is some(group) {
+      group < @groups.size and is_within(@groups, a, group) != is_within(@groups, b, group)
+    } else {
+      low == a and high == b
+    }
+
+    decreases (1 << 58) - size_at(@groups, low) - size_at(@groups, high)
+
+    // A parent is larger than its children, so the smaller of the two is below where they meet.
+    if @is_smaller(high, low) { swap(edit low, edit high) }
+    group = low else panic("the top isn't smaller than a group")
+    proof within_is_smaller(@groups, high, group)
+    proof within_is_smaller(@groups, @groups[group].parent, group)
+    prove is_within(@groups, low, group) and not is_within(@groups, high, group)
+    oldest = earlier_of(oldest, group)
+    low = @groups[group].parent
+  }
+
+  (low, oldest)
+}
+
+pub spec fn Forest.is_place(self, place: Size?) -> Bool {
+  if place is some(group) { group < @groups.size }
+}
+
+spec fn is_no_later(oldest: Size?, group: Int) -> Bool { oldest is some(id) and id <= group }
+
+fn earlier_of(a: Size?, b: Size?) -> Size? {
+  first = a else return b
+  min(first, b else first)
 }
 
 fn Forest.is_smaller(self, a: Size?, b: Size?) -> Bool {

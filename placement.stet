@@ -45,6 +45,7 @@ pub fn lay_out(sets: [Set<Size>], item_count: Size, on_conflict: OnConflict) -> 
 
     spec before = forest
     pieces = forest.cut(set)
+    proof forest.under_places(pieces)
     if forest.oldest_crossed(pieces) is some(crossed) {
       crossing = explain(sets, makers[crossed], rank)
       placements.push(match on_conflict {
