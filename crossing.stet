@@ -15,9 +15,49 @@ pub spec fn are_numbered(sets: [Set<Size>], item_count: Int) -> Bool {
   }
 }
 
+pub spec fn cross(a: Set<Size>, b: Set<Size>) -> Bool {
+  (any item: Size { a.has(item) and b.has(item) })
+    and (any item: Size { a.has(item) and not b.has(item) })
+    and any item: Size { not a.has(item) and b.has(item) }
+}
+
+// The ranks are in order, and each of the three items is where its name says.
+pub spec fn Crossing.is_real(self, sets: [Set<Size>]) -> Bool {
+  @stronger < @weaker < sets.size
+    and sets[@stronger].has(@in_both)
+    and sets[@weaker].has(@in_both)
+    and sets[@stronger].has(@only_in_stronger)
+    and not sets[@weaker].has(@only_in_stronger)
+    and sets[@weaker].has(@only_in_weaker)
+    and not sets[@stronger].has(@only_in_weaker)
+}
+
+// Returns the items that show two sets to cross.
+pub fn explain(sets: [Set<Size>], stronger: Size, weaker: Size) -> Crossing {
+  proved require stronger < weaker < sets.size and cross(sets[stronger], sets[weaker])
+  claim result.is_real(sets) and result.stronger == stronger and result.weaker == weaker
+  claim never panics
+
+  for item in sets[weaker] {
+    if sets[stronger].has(item) { return crossing_at(sets, stronger, weaker, item) else never }
+  }
+
+  never
+}
+
 // Given an item that two sets share, returns none if one of them contains the other. Each search
 // passes over shared items only, so a small set is quickly compared with a huge one.
-pub fn crossing_at(sets: [Set<Size>], stronger: Size, weaker: Size, in_both: Size) -> Crossing? {
+fn crossing_at(sets: [Set<Size>], stronger: Size, weaker: Size, in_both: Size) -> Crossing? {
+  claim if stronger < weaker < sets.size
+      and sets[stronger].has(in_both)
+      and sets[weaker].has(in_both) {
+    if result is some(found) {
+      found.is_real(sets) and found.stronger == stronger and found.weaker == weaker
+    } else {
+      not cross(sets[stronger], sets[weaker])
+    }
+  }
+
   only_in_stronger = try first_outside(sets[stronger], sets[weaker])
   only_in_weaker = try first_outside(sets[weaker], sets[stronger])
   Crossing { stronger, weaker, in_both, only_in_stronger, only_in_weaker }
