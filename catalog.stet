@@ -2,7 +2,7 @@
 // whatever an item is.
 
 import ./crossing { are_numbered }
-import ./hierarchy { DuplicateName, NamedSet }
+import ./hierarchy { DuplicateName, NamedSet, has_unique_names, is_stronger }
 
 pub type Catalog<Item: Key + Copy + Owned> {
   // Every item once. An item's position here is its number.
@@ -14,29 +14,90 @@ pub type Catalog<Item: Key + Copy + Owned> {
 }
   claim are_numbered(@members, @items.size)
 
+// Each position is listed once, strongest first.
+pub spec fn is_ranking<Item: Owned>(ranking: [Size], sets: [NamedSet<Item>]) -> Bool {
+  ranking.size == sets.size
+    and (every position in ranking { position < sets.size })
+    and (every position in 0..sets.size {
+      any ranked in ranking { ranked == position }
+    })
+    and every later in 0..ranking.size {
+      every earlier in 0..later { is_stronger(sets, ranking[earlier], ranking[later]) }
+    }
+}
+
+// `numbers` has the positions in `known` of exactly these items.
+pub spec fn is_numbering<Item: Key + Owned>(
+  numbers: Set<Size>,
+  items: [Item],
+  known: Set<Item>,
+) -> Bool {
+  (every item in items { known.has(item) })
+    and (every position in numbers { position < known.size })
+    and every position in 0..known.size {
+      numbers.has(position) == items.has(known.key_at(position))
+    }
+}
+
+pub spec fn Catalog.describes(self, sets: [NamedSet<Item>]) -> Bool {
+  has_unique_names(sets)
+    and is_ranking(@ranking, sets)
+    and @members.size == sets.size
+    and every at, position in @ranking { is_numbering(@members[at], sets[position].items, @items) }
+}
+
 pub fn Catalog.new(sets: [NamedSet<Item>]) -> Catalog<Item> fails DuplicateName {
+  claim succeeds == has_unique_names(sets)
+  claim if succeeds { result.describes(sets) }
+
   check_names(sets)
 
   ranking = rank(sets)
   var items = Set<Item>(), members = List<Set<Size>>()
-  for position in ranking { members.push(number(edit items, sets[position].items)) }
+  for at, position in ranking {
+    invariant members.size == at
+    invariant every done in 0..at {
+      is_numbering(members[done], sets[ranking[done]].items, items)
+    }
+
+    members.push(number(edit items, sets[position].items))
+  }
+
   Catalog { items, ranking, members }
 }
 
 // Results name their sets, so a repeated name would make them ambiguous.
 fn check_names<Item: Owned>(sets: [NamedSet<Item>]) fails DuplicateName {
+  claim succeeds == has_unique_names(sets)
+
   var names = Set<Text>()
-  for set in sets {
+  for at, set in sets {
+    invariant every name: Text {
+      names.has(name) == any done in 0..at { sets[done].name == name }
+    }
+
+    invariant every later in 0..at {
+      every earlier in 0..later { sets[earlier].name != sets[later].name }
+    }
+
     if not names.add(set.name) { fail DuplicateName { name: set.name } }
   }
 }
 
 // Returns the numbers of these items, and gives the next number to each that's new.
 fn number<Item: Key + Copy + Owned>(edit known: Set<Item>, items: [Item]) -> Set<Size> {
-  claim known.size >= old known.size and every position in result { position < known.size }
+  claim is_numbering(result, items, known)
+  claim known.size >= old known.size and every position in 0..old known.size {
+    known.key_at(position) == (old known).key_at(position)
+  }
 
   var numbers = Set<Size>()
-  for item in items {
+  for at, item in items {
+    invariant is_numbering(numbers, items[..at], known)
+    invariant known.size >= old known.size and every position in 0..old known.size {
+      known.key_at(position) == (old known).key_at(position)
+    }
+
     if known.position(item) is some(position) {
       numbers.add(position)
     } else {
@@ -50,6 +111,8 @@ fn number<Item: Key + Copy + Owned>(edit known: Set<Item>, items: [Item]) -> Set
 
 // The sort is stable, so the earlier of two sets wins a tie.
 fn rank<Item: Owned>(sets: [NamedSet<Item>]) -> List<Size> {
+  claim is_ranking(result, sets)
+
   var ranking = List<Size>.filled_by(sets.size, position => position)
   ranking.sort_with((a, b) => sets[a].priority > sets[b].priority)
   ranking

@@ -36,6 +36,10 @@ fn describe<Item: Key + Copy + Owned>(
   sets: [NamedSet<Item>],
   catalog: Catalog<Item>,
 ) -> Conflict<Item> {
+  claim if catalog.describes(sets) and crossing.is_real(catalog.members) {
+    result.is_between(sets, catalog.ranking[crossing.stronger], catalog.ranking[crossing.weaker])
+  }
+
   Conflict {
     stronger: sets[catalog.ranking[crossing.stronger]].name,
     weaker: sets[catalog.ranking[crossing.weaker]].name,

@@ -2,7 +2,7 @@
 
 pub module
 
-part conflicts, outline
+part conflicts, outline, rules
 
 import ./catalog { Catalog }
 import ./crossing { Crossing, crossings }
