@@ -2,12 +2,12 @@
 
 pub module
 
-part conflicts, outline, rules
+part assemble, conflicts, outline, rules, proofs/names
 
 import ./catalog { Catalog }
 import ./crossing { Crossing, crossings }
 import ./forest { Forest }
-import ./placement { Placement, lay_out }
+import ./placement { Layout, Placement, is_exact, is_justified, lay_out }
 
 // A higher priority is stronger. Of two sets with the same priority, the earlier is stronger. An
 // item that's listed twice counts once.
@@ -56,10 +56,11 @@ pub type Hierarchy<Item: Key + Copy + Owned> {
   pub readonly outcomes: Map<Text, Outcome<Item>>,
   // The items that are only in sets that were set aside.
   pub readonly unplaced: List<Item>,
-  // An item's position in `items` is its position in `homes`.
+  // An item's position in `items` is its number in the forest.
   items: Set<Item>,
-  homes: List<GroupId?>,
+  forest: Forest,
 }
+  claim mirrors(@groups, @forest, @items)
 
 // Nests each set under the smallest one that contains it, and places each item at its deepest
 // group.
@@ -67,73 +68,32 @@ pub fn arrange<Item: Key + Copy + Owned>(
   sets: [NamedSet<Item>],
   on_conflict: OnConflict = :set_aside,
 ) -> Hierarchy<Item> fails DuplicateName {
+  claim succeeds == has_unique_names(sets)
+  claim if succeeds {
+    every position, set in sets {
+      result.outcomes.get(set.name) is some(outcome)
+        and result.has_members_of(set, outcome)
+        and result.gave_way_fairly(sets, position, outcome, on_conflict)
+    }
+  }
+
   catalog = Catalog.new(sets)
   layout = lay_out(catalog.members, catalog.items.size, on_conflict)
-
-  var groups = groups_of(layout.forest, catalog.items), outcomes = Map<Text, Outcome<Item>>()
-  for rank, placement in layout.placements {
-    name = sets[catalog.ranking[rank]].name
-    match placement {
-      :kept(group) => groups[group].names.push(name)
-      :split(pieces, _) => for piece in pieces { groups[piece].piece_of.push(name) }
-      :set_aside(_) | :empty => {}
-    }
-
-    outcomes[name] = outcome_of(placement, sets, catalog)
+  tree = assemble(sets, catalog, layout)
+  prove every rank, position in catalog.ranking {
+    tree.outcomes.get(sets[position].name) is some(outcome)
+      and tree.has_members_of(sets[position], outcome)
+      and tree.gave_way_fairly(sets, position, outcome, on_conflict)
+  } by {
+    members_by_name(tree, sets, catalog, layout, rank)
+    conflict_by_name(tree, sets, catalog, layout, rank, on_conflict)
   }
 
-  var roots = List<GroupId>(), unplaced = List<Item>()
-  for id, group in groups {
-    if group.parent is none { roots.push(id) }
-  }
-
-  for number, home in layout.forest.homes {
-    if home is none { unplaced.push(catalog.items.key_at(number)) }
-  }
-
-  Hierarchy { groups, roots, outcomes, unplaced, items: catalog.items, homes: layout.forest.homes }
-}
-
-// A forest only links upward. This lists what's directly under each group, and leaves out its
-// names.
-fn groups_of<Item: Key + Copy + Owned>(forest: Forest, items: Set<Item>) -> List<Group<Item>> {
-  var groups = forest.groups.map(node => {
-    Group<Item> {
-      names: [],
-      piece_of: [],
-      parent: node.parent,
-      children: [],
-      items: [],
-      size: node.size,
-    }
-  })
-
-  for id, node in forest.groups {
-    if node.parent is some(parent) { groups[parent].children.push(id) }
-  }
-
-  for number, home in forest.homes {
-    if home is some(group) { groups[group].items.push(items.key_at(number)) }
-  }
-
-  groups
-}
-
-fn outcome_of<Item: Key + Copy + Owned>(
-  placement: Placement,
-  sets: [NamedSet<Item>],
-  catalog: Catalog<Item>,
-) -> Outcome<Item> {
-  match placement {
-    :kept(group) => :kept(group)
-    :split(pieces, crossing) => :split(pieces, describe(crossing, sets, catalog))
-    :set_aside(crossing) => :set_aside(describe(crossing, sets, catalog))
-    :empty => :empty
-  }
+  tree
 }
 
 // Returns the deepest group that has this item, or none if no group has it.
-pub fn Hierarchy.group_of(self, item: Item) -> GroupId? { @homes[try @items.position(item)] }
+pub fn Hierarchy.group_of(self, item: Item) -> GroupId? { @forest.homes[try @items.position(item)] }
 
 // Returns all the items beneath a group: its own, and then those of the groups below, level by
 // level.

@@ -34,3 +34,48 @@ pub spec fn Conflict.is_between<Item: Equal + Owned>(
     and b.items.has(@only_in_weaker)
     and not a.items.has(@only_in_weaker)
 }
+
+// The item is in this group's `items`, or beneath one of its children. proved.stet shows that, and
+// `members` lists these items.
+pub spec fn Hierarchy.is_beneath(self, item: Item, group: Int) -> Bool {
+  @items.position(item) is some(number) and @forest.holds(group, number)
+}
+
+// The items beneath the outcome's groups are exactly the set's, and each is beneath only one.
+pub spec fn Hierarchy.has_members_of(self, set: NamedSet<Item>, outcome: Outcome<Item>) -> Bool {
+  match outcome {
+    :kept(group) => group < @groups.size
+      and every item: Item { @is_beneath(item, group) == set.items.has(item) }
+    :split(pieces, _) => (every piece in pieces { piece < @groups.size }) and every item: Item {
+      pieces.count(piece => @is_beneath(item, piece)) == Int(set.items.has(item))
+    }
+    :set_aside(_) => true
+    :empty => set.items.is_empty()
+  }
+}
+
+// If the set at this position gave way, it did so as the caller chose, and for a good reason.
+pub spec fn Hierarchy.gave_way_fairly(
+  self,
+  sets: [NamedSet<Item>],
+  position: Int,
+  outcome: Outcome<Item>,
+  on_conflict: OnConflict,
+) -> Bool {
+  match outcome {
+    :split(_, conflict) => on_conflict is :split and @is_reason(conflict, sets, position)
+    :set_aside(conflict) => on_conflict is :set_aside and @is_reason(conflict, sets, position)
+    :kept(_) | :empty => true
+  }
+}
+
+// The conflict shows that the set at this position crosses a stronger one, which is in the tree.
+pub spec fn Hierarchy.is_reason(
+  self,
+  conflict: Conflict<Item>,
+  sets: [NamedSet<Item>],
+  position: Int,
+) -> Bool {
+  (any stronger in 0..sets.size { conflict.is_between(sets, stronger, position) })
+    and @outcomes.get(conflict.stronger) is some(:kept(_) | :split(_, _))
+}

@@ -1,0 +1,126 @@
+// Turns a layout of numbers back into the caller's names and items.
+
+part of hierarchy
+
+fn assemble<Item: Key + Copy + Owned>(
+  sets: [NamedSet<Item>],
+  catalog: Catalog<Item>,
+  layout: Layout,
+) -> Hierarchy<Item> {
+  proved require catalog.describes(sets) and layout.placements.size == sets.size
+  proved require layout.forest.homes.size == catalog.items.size
+  claim is_assembled(result, sets, catalog, layout)
+
+  var groups = groups_of(layout.forest, catalog.items)
+  for rank, placement in layout.placements {
+    invariant mirrors(groups, layout.forest, catalog.items)
+
+    name = sets[catalog.ranking[rank]].name
+    match placement {
+      :kept(group) => groups[group].names.push(name)
+      :split(pieces, _) => for piece in pieces { groups[piece].piece_of.push(name) }
+      :set_aside(_) | :empty => {}
+    }
+  }
+
+  var roots = List<GroupId>(), unplaced = List<Item>()
+  for id, group in groups {
+    if group.parent is none { roots.push(id) }
+  }
+
+  for number, home in layout.forest.homes {
+    if home is none { unplaced.push(catalog.items.key_at(number)) }
+  }
+
+  outcomes = outcomes_of(layout.placements, sets, catalog)
+  Hierarchy { groups, roots, outcomes, unplaced, items: catalog.items, forest: layout.forest }
+}
+
+// The groups have the forest's links, and list exactly what's directly under each of them.
+spec fn mirrors<Item: Key + Copy + Owned>(
+  groups: [Group<Item>],
+  forest: Forest,
+  items: Set<Item>,
+) -> Bool {
+  items.size == forest.homes.size
+    and groups.size == forest.groups.size
+    and every id, group in groups {
+      group.parent == forest.groups[id].parent
+        and group.size == forest.groups[id].size
+        and (every child: GroupId {
+          group.children.has(child) == (child < groups.size and forest.groups[child].parent == id)
+        })
+        and every item: Item {
+          group.items.has(item)
+            == (items.position(item) is some(number) and forest.homes[number] == id)
+        }
+    }
+}
+
+// A forest only links upward. This lists what's directly under each group, and leaves out its
+// names.
+fn groups_of<Item: Key + Copy + Owned>(forest: Forest, items: Set<Item>) -> List<Group<Item>> {
+  proved require items.size == forest.homes.size
+  claim mirrors(result, forest, items)
+
+  var children = List.filled(forest.groups.size, List<GroupId>())
+  for id, node in forest.groups {
+    invariant children.size == forest.groups.size
+    invariant every parent, listed in children {
+      every child: GroupId {
+        listed.has(child) == (child < id and forest.groups[child].parent == parent)
+      }
+    }
+
+    if node.parent is some(parent) { children[parent].push(id) }
+  }
+
+  var own_items = List.filled(forest.groups.size, List<Item>())
+  for number, home in forest.homes {
+    invariant own_items.size == forest.groups.size
+    invariant every group, listed in own_items {
+      every item: Item {
+        listed.has(item)
+          == (items.position(item) is some(done) and done < number and forest.homes[done] == group)
+      }
+    }
+
+    if home is some(group) { own_items[group].push(items.key_at(number)) }
+  }
+
+  List.filled_by(forest.groups.size, id => Group<Item> {
+    names: [],
+    piece_of: [],
+    parent: forest.groups[id].parent,
+    children: children[id],
+    items: own_items[id],
+    size: forest.groups[id].size,
+  })
+}
+
+fn outcomes_of<Item: Key + Copy + Owned>(
+  placements: [Placement],
+  sets: [NamedSet<Item>],
+  catalog: Catalog<Item>,
+) -> Map<Text, Outcome<Item>> {
+  proved require catalog.describes(sets) and placements.size == sets.size
+  claim every rank in 0..sets.size { is_reported(result, sets, catalog, placements, rank) }
+
+  var outcomes = Map<Text, Outcome<Item>>()
+  for rank, placement in placements {
+    invariant every done in 0..rank { is_reported(outcomes, sets, catalog, placements, done) }
+
+    prove every done in 0..rank {
+      sets[catalog.ranking[done]].name != sets[catalog.ranking[rank]].name
+    }
+
+    outcomes[sets[catalog.ranking[rank]].name] = match placement {
+      :kept(group) => :kept(group)
+      :split(pieces, crossing) => :split(pieces, describe(crossing, sets, catalog))
+      :set_aside(crossing) => :set_aside(describe(crossing, sets, catalog))
+      :empty => :empty
+    }
+  }
+
+  outcomes
+}

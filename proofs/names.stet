@@ -1,0 +1,117 @@
+// Lemmas that carry facts about ranks and numbers over to the caller's names and items.
+
+part of hierarchy
+
+// The conflict is the crossing, if that's a real one.
+spec fn is_described<Item: Key + Copy + Owned>(
+  conflict: Conflict<Item>,
+  crossing: Crossing,
+  sets: [NamedSet<Item>],
+  catalog: Catalog<Item>,
+) -> Bool {
+  if crossing.is_real(catalog.members) {
+    catalog.ranking.get(crossing.stronger) is some(stronger)
+      and catalog.ranking.get(crossing.weaker) is some(weaker)
+      and conflict.is_between(sets, stronger, weaker)
+  }
+}
+
+// The set at this rank has its placement as its outcome.
+spec fn is_reported<Item: Key + Copy + Owned>(
+  outcomes: Map<Text, Outcome<Item>>,
+  sets: [NamedSet<Item>],
+  catalog: Catalog<Item>,
+  placements: [Placement],
+  rank: Int,
+) -> Bool {
+  position = catalog.ranking.get(rank) else return false
+  set = sets.get(position) else return false
+  outcome = outcomes.get(set.name) else return false
+  placement = placements.get(rank) else return false
+  match placement {
+    :kept(group) => outcome is :kept(same) and same == group
+    :split(pieces, crossing) => outcome is :split(same, conflict)
+      and same == pieces
+      and is_described(conflict, crossing, sets, catalog)
+    :set_aside(crossing) =>
+      outcome is :set_aside(conflict) and is_described(conflict, crossing, sets, catalog)
+    :empty => outcome is :empty
+  }
+}
+
+spec fn is_assembled<Item: Key + Copy + Owned>(
+  tree: Hierarchy<Item>,
+  sets: [NamedSet<Item>],
+  catalog: Catalog<Item>,
+  layout: Layout,
+) -> Bool {
+  catalog.describes(sets)
+    and layout.placements.size == sets.size
+    and identical(tree.items, catalog.items)
+    and identical(tree.forest, layout.forest)
+    and every rank in 0..sets.size {
+      is_reported(tree.outcomes, sets, catalog, layout.placements, rank)
+    }
+}
+
+proof fn members_by_name<Item: Key + Copy + Owned>(
+  tree: Hierarchy<Item>,
+  sets: [NamedSet<Item>],
+  catalog: Catalog<Item>,
+  layout: Layout,
+  rank: Size,
+) {
+  require is_assembled(tree, sets, catalog, layout) and rank < sets.size
+  require is_exact(layout.forest, catalog.members[rank], layout.placements[rank])
+
+  spec set = sets[catalog.ranking[rank]]
+  claim tree.outcomes.get(set.name) is some(outcome) and tree.has_members_of(set, outcome)
+
+  prove is_reported(tree.outcomes, sets, catalog, layout.placements, rank)
+  prove every item: Item {
+    set.items.has(item)
+      == (tree.items.position(item) is some(number) and catalog.members[rank].has(number))
+  }
+
+  if layout.placements[rank] is :split(pieces, _) {
+    prove every item: Item {
+      pieces.count(piece => tree.is_beneath(item, piece)) == Int(set.items.has(item))
+    } by {
+      if tree.items.position(item) is some(number) {
+        count_same(
+          pieces,
+          piece => tree.is_beneath(item, piece),
+          piece => layout.forest.holds(piece, number),
+        )
+        prove layout.forest.count_holding(pieces, number) == Int(set.items.has(item))
+      } else {
+        count_range(pieces, piece => tree.is_beneath(item, piece))
+      }
+    }
+  }
+
+  if set.items.first() is some(item) {
+    prove set.items.has(item) and not catalog.members[rank].is_empty()
+  }
+}
+
+proof fn conflict_by_name<Item: Key + Copy + Owned>(
+  tree: Hierarchy<Item>,
+  sets: [NamedSet<Item>],
+  catalog: Catalog<Item>,
+  layout: Layout,
+  rank: Size,
+  on_conflict: OnConflict,
+) {
+  require is_assembled(tree, sets, catalog, layout) and rank < sets.size
+  require is_justified(catalog.members, layout.placements, rank, on_conflict)
+
+  spec position = catalog.ranking[rank]
+  claim tree.outcomes.get(sets[position].name) is some(outcome)
+    and tree.gave_way_fairly(sets, position, outcome, on_conflict)
+
+  prove is_reported(tree.outcomes, sets, catalog, layout.placements, rank)
+  if layout.placements[rank] is :split(_, crossing) | :set_aside(crossing) {
+    prove is_reported(tree.outcomes, sets, catalog, layout.placements, crossing.stronger)
+  }
+}
