@@ -2,11 +2,11 @@
 
 pub module
 
-part assemble, conflicts, outline, rules, proofs/names
+part assemble, conflicts, laws, outline, rules, proofs/names
 
 import ./catalog { Catalog }
 import ./crossing { Crossing, crossings }
-import ./forest { Forest }
+import ./forest { Forest, is_within, within_is_smaller }
 import ./placement { Layout, Placement, is_exact, is_justified, lay_out }
 
 // A higher priority is stronger. Of two sets with the same priority, the earlier is stronger. An
@@ -99,11 +99,30 @@ pub fn Hierarchy.group_of(self, item: Item) -> GroupId? { @forest.homes[try @ite
 // level.
 pub fn Hierarchy.members(self, group: GroupId) -> List<Item> {
   require group < @groups.size
+  claim every item: Item { result.has(item) == @is_beneath(item, group) }
 
   var members = List<Item>(), queue: List<GroupId> = [group], at = 0
   while queue.get(at) is some(next) {
+    invariant 0 <= at <= queue.size and every id in queue { id < @groups.size }
+    invariant every item: Item {
+      @is_beneath(item, group)
+        == (members.has(item)
+          or any waiting in at..queue.size { @is_beneath(item, queue[waiting]) })
+    }
+
+    prove every item: Item {
+      @is_beneath(item, next)
+        == (@groups[next].items.has(item)
+          or any child in @groups[next].children { @is_beneath(item, child) })
+    } by {
+      @beneath_is_own_or_below(item, next)
+    }
+
+    spec before = queue
     members.extend(@groups[next].items)
     queue.extend(@groups[next].children)
+    prove every index, child in @groups[next].children { queue[before.size + index] == child }
+    prove every index, id in before { queue[index] == id }
     at += 1
   }
 

@@ -35,7 +35,7 @@ pub spec fn Conflict.is_between<Item: Equal + Owned>(
     and not a.items.has(@only_in_weaker)
 }
 
-// The item is in this group's `items`, or beneath one of its children. proved.stet shows that, and
+// The item is in this group's `items`, or beneath one of its children. laws.stet shows that, and
 // `members` lists these items.
 pub spec fn Hierarchy.is_beneath(self, item: Item, group: Int) -> Bool {
   @items.position(item) is some(number) and @forest.holds(group, number)
@@ -78,4 +78,10 @@ pub spec fn Hierarchy.is_reason(
 ) -> Bool {
   (any stronger in 0..sets.size { conflict.is_between(sets, stronger, position) })
     and @outcomes.get(conflict.stronger) is some(:kept(_) | :split(_, _))
+}
+
+pub spec fn Hierarchy.is_inside(self, inner: Int, outer: Int) -> Bool {
+  every item: Item {
+    if @is_beneath(item, inner) { @is_beneath(item, outer) }
+  }
 }

@@ -115,3 +115,15 @@ proof fn conflict_by_name<Item: Key + Copy + Owned>(
     prove is_reported(tree.outcomes, sets, catalog, layout.placements, crossing.stronger)
   }
 }
+
+proof fn Hierarchy.inside_is_within(self, inner: GroupId, outer: GroupId) {
+  require inner < @groups.size and outer < @groups.size
+  claim if @is_inside(inner, outer) { is_within(@forest.groups, inner, outer) }
+
+  prove every number in 0..@items.size {
+    @is_beneath(@items.key_at(number), inner) == @forest.holds(inner, number)
+      and @is_beneath(@items.key_at(number), outer) == @forest.holds(outer, number)
+  }
+
+  @forest.subset_is_within(inner, outer)
+}

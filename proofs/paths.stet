@@ -29,3 +29,50 @@ pub proof fn one_chain(groups: [Node], place: Size?, a: Size, b: Size) {
     one_chain(groups, groups[inner].parent, a, b)
   }
 }
+
+// A path up to a group starts there, or goes through one of its children.
+pub proof fn Forest.through_a_child(self, place: Size?, group: Size) {
+  require group < @groups.size
+  decreases (1 << 57) - size_at(@groups, place)
+  claim is_within(@groups, place, group)
+    == (place == group or any child in 0..@groups.size {
+      @groups[child].parent == group and is_within(@groups, place, child)
+    })
+
+  if place is some(inner) and inner < @groups.size {
+    @through_a_child(@groups[inner].parent, group)
+    prove is_within(@groups, place, inner)
+    prove is_within(@groups, group, group)
+  }
+}
+
+// Two groups that share an item are on one path, and the smaller is inside the larger.
+pub proof fn Forest.never_cross(self, a: Size, b: Size) {
+  claim if any item: Size { @holds(a, item) and @holds(b, item) } {
+    is_within(@groups, a, b) or is_within(@groups, b, a)
+  }
+
+  prove every item: Size {
+    if @holds(a, item) and @holds(b, item) { is_within(@groups, a, b) or is_within(@groups, b, a) }
+  } by {
+    one_chain(@groups, @homes[item], a, b)
+  }
+}
+
+pub proof fn Forest.subset_is_within(self, inner: Size, outer: Size) {
+  require inner < @groups.size and outer < @groups.size
+  claim if every item in 0..@homes.size {
+    if @holds(inner, item) { @holds(outer, item) }
+  } {
+    is_within(@groups, inner, outer)
+  }
+
+  if every item in 0..@homes.size {
+    if @holds(inner, item) { @holds(outer, item) }
+  } {
+    count_range(range_list(0, @homes.size), item => @holds(inner, item))
+    count_part(@homes.size, item => @holds(inner, item), item => @holds(outer, item))
+    @never_cross(inner, outer)
+    within_is_smaller(@groups, outer, inner)
+  }
+}
