@@ -23,12 +23,19 @@ Conflict<Item: Owned + Shown> is Shown {
 // Each set that doesn't fit in the tree is compared with every set that it overlaps.
 pub fn all_conflicts<Item: Key + Copy + Owned>(sets: [NamedSet<Item>]) -> List<Conflict<Item>>
     fails DuplicateName {
+  claim succeeds == has_unique_names(sets)
+  claim if succeeds { are_all_conflicts(result, sets) }
+
   catalog = Catalog.new(sets)
 
   // Sets that are in one tree can't cross, so a deep hierarchy with few conflicts is quick.
   layout = lay_out(catalog.members, catalog.items.size, :set_aside)
   fits = layout.placements.map(placement => placement is :kept(_))
-  crossings(catalog.members, catalog.items.size, fits).map(found => describe(found, sets, catalog))
+  proof kept_sets_never_cross(catalog.members, layout)
+  found = crossings(catalog.members, catalog.items.size, fits)
+  conflicts = found.map(crossing => describe(crossing, sets, catalog))
+  proof all_conflicts_by_name(conflicts, found, sets, catalog)
+  conflicts
 }
 
 fn describe<Item: Key + Copy + Owned>(

@@ -35,6 +35,38 @@ pub spec fn Conflict.is_between<Item: Equal + Owned>(
     and not a.items.has(@only_in_weaker)
 }
 
+// The two sets share an item, and each has one that the other lacks.
+pub spec fn NamedSet.crosses<Item: Equal + Owned>(self, other: NamedSet<Item>) -> Bool {
+  (any item in @items { other.items.has(item) })
+    and (any item in @items { not other.items.has(item) })
+    and any item in other.items { not @items.has(item) }
+}
+
+// Each conflict is real, and each pair that crosses has exactly one.
+pub spec fn are_all_conflicts<Item: Equal + Owned>(
+  conflicts: [Conflict<Item>],
+  sets: [NamedSet<Item>],
+) -> Bool {
+  (every conflict in conflicts {
+    any a in 0..sets.size {
+      any b in 0..sets.size { conflict.is_between(sets, a, b) }
+    }
+  })
+    and (every a in 0..sets.size {
+      every b in 0..sets.size {
+        if is_stronger(sets, a, b) and sets[a].crosses(sets[b]) {
+          any conflict in conflicts { conflict.is_between(sets, a, b) }
+        }
+      }
+    })
+    and every later in 0..conflicts.size {
+      every earlier in 0..later {
+        conflicts[earlier].stronger != conflicts[later].stronger
+          or conflicts[earlier].weaker != conflicts[later].weaker
+      }
+    }
+}
+
 // The item is in this group's `items`, or beneath one of its children. laws.stet shows that, and
 // `members` lists these items.
 pub spec fn Hierarchy.is_beneath(self, item: Item, group: Int) -> Bool {

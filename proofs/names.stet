@@ -127,3 +127,64 @@ proof fn Hierarchy.inside_is_within(self, inner: GroupId, outer: GroupId) {
 
   @forest.subset_is_within(inner, outer)
 }
+
+proof fn cross_by_number<Item: Key + Copy + Owned>(
+  sets: [NamedSet<Item>],
+  catalog: Catalog<Item>,
+  a: Size,
+  b: Size,
+) {
+  require catalog.describes(sets) and a < sets.size and b < sets.size
+  claim if sets[catalog.ranking[a]].crosses(sets[catalog.ranking[b]]) {
+    cross(catalog.members[a], catalog.members[b])
+  }
+
+  prove every item in sets[catalog.ranking[a]].items {
+    catalog.items.position(item) is some(number)
+      and catalog.members[a].has(number)
+      and catalog.members[b].has(number) == sets[catalog.ranking[b]].items.has(item)
+  }
+
+  prove every item in sets[catalog.ranking[b]].items {
+    catalog.items.position(item) is some(number)
+      and catalog.members[b].has(number)
+      and catalog.members[a].has(number) == sets[catalog.ranking[a]].items.has(item)
+  }
+}
+
+proof fn all_conflicts_by_name<Item: Key + Copy + Owned>(
+  conflicts: [Conflict<Item>],
+  found: [Crossing],
+  sets: [NamedSet<Item>],
+  catalog: Catalog<Item>,
+) {
+  require catalog.describes(sets) and are_all_crossings(found, catalog.members, sets.size)
+  require conflicts.size == found.size
+  require every at, crossing in found { is_described(conflicts[at], crossing, sets, catalog) }
+  claim are_all_conflicts(conflicts, sets)
+
+  prove every at, crossing in found {
+    conflicts[at].is_between(
+      sets,
+      catalog.ranking[crossing.stronger],
+      catalog.ranking[crossing.weaker],
+    )
+  }
+
+  prove every a, stronger in catalog.ranking {
+    every b, weaker in catalog.ranking {
+      if is_stronger(sets, stronger, weaker) and sets[stronger].crosses(sets[weaker]) {
+        any conflict in conflicts { conflict.is_between(sets, stronger, weaker) }
+      }
+    }
+  } by {
+    cross_by_number(sets, catalog, a, b)
+    prove a < b
+  }
+
+  prove every a, first in catalog.ranking {
+    every b, second in catalog.ranking {
+      if sets[first].name == sets[second].name { a == b }
+    }
+  }
+}
