@@ -9,6 +9,11 @@ fn assemble<Item: Key + Copy + Owned>(
 ) -> Hierarchy<Item> {
   proved require catalog.describes(sets) and layout.placements.size == sets.size
   proved require layout.forest.homes.size == catalog.items.size
+  proved require are_real(layout.placements, catalog.members)
+  proved require every rank, placement in layout.placements {
+    is_exact(layout.forest, catalog.members[rank], placement)
+  }
+
   claim is_assembled(result, sets, catalog, layout)
 
   var groups = groups_of(layout.forest, catalog.items)
@@ -25,6 +30,10 @@ fn assemble<Item: Key + Copy + Owned>(
 
   var roots = List<GroupId>(), unplaced = List<Item>()
   for id, group in groups {
+    invariant every root: GroupId {
+      roots.has(root) == (root < id and groups[root].parent is none)
+    }
+
     if group.parent is none { roots.push(id) }
   }
 
@@ -104,6 +113,7 @@ fn outcomes_of<Item: Key + Copy + Owned>(
   catalog: Catalog<Item>,
 ) -> Map<Text, Outcome<Item>> {
   proved require catalog.describes(sets) and placements.size == sets.size
+  proved require are_real(placements, catalog.members)
   claim every rank in 0..sets.size { is_reported(result, sets, catalog, placements, rank) }
 
   var outcomes = Map<Text, Outcome<Item>>()

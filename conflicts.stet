@@ -23,6 +23,7 @@ Conflict<Item: Owned + Shown> is Shown {
 // Each set that doesn't fit in the tree is compared with every set that it overlaps.
 pub fn all_conflicts<Item: Key + Copy + Owned>(sets: [NamedSet<Item>]) -> List<Conflict<Item>>
     fails DuplicateName {
+  claim terminates
   claim succeeds == has_unique_names(sets)
   claim if succeeds { are_all_conflicts(result, sets) }
 
@@ -43,9 +44,8 @@ fn describe<Item: Key + Copy + Owned>(
   sets: [NamedSet<Item>],
   catalog: Catalog<Item>,
 ) -> Conflict<Item> {
-  claim if catalog.describes(sets) and crossing.is_real(catalog.members) {
-    result.is_between(sets, catalog.ranking[crossing.stronger], catalog.ranking[crossing.weaker])
-  }
+  proved require catalog.describes(sets) and crossing.is_real(catalog.members)
+  claim is_described(result, crossing, sets, catalog)
 
   Conflict {
     stronger: sets[catalog.ranking[crossing.stronger]].name,

@@ -48,14 +48,12 @@ pub fn explain(sets: [Set<Size>], stronger: Size, weaker: Size) -> Crossing {
 // Given an item that two sets share, returns none if one of them contains the other. Each search
 // passes over shared items only, so a small set is quickly compared with a huge one.
 fn crossing_at(sets: [Set<Size>], stronger: Size, weaker: Size, in_both: Size) -> Crossing? {
-  claim if stronger < weaker < sets.size
-      and sets[stronger].has(in_both)
-      and sets[weaker].has(in_both) {
-    if result is some(found) {
-      found.is_real(sets) and found.stronger == stronger and found.weaker == weaker
-    } else {
-      not cross(sets[stronger], sets[weaker])
-    }
+  proved require stronger < weaker < sets.size
+  proved require sets[stronger].has(in_both) and sets[weaker].has(in_both)
+  claim if result is some(found) {
+    found.is_real(sets) and found.stronger == stronger and found.weaker == weaker
+  } else {
+    not cross(sets[stronger], sets[weaker])
   }
 
   only_in_stronger = try first_outside(sets[stronger], sets[weaker])
@@ -184,6 +182,7 @@ fn add_crossings(
 }
 
 fn add_holder(edit holders: [List<Size>], set: Set<Size>, rank: Size) {
+  proved require every item in set { item < holders.size }
   claim every item in 0..holders.size {
     every other: Size {
       holders[item].has(other)

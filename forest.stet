@@ -429,7 +429,7 @@ fn Forest.meet(self, a: Size?, b: Size?) -> (Size?, Size?) {
 
     // A parent is larger than its children, so the smaller of the two is below where they meet.
     if @is_smaller(high, low) { swap(edit low, edit high) }
-    group = low else panic("the top isn't smaller than a group")
+    group = low else never
     proof within_is_smaller(@groups, high, group)
     proof within_is_smaller(@groups, @groups[group].parent, group)
     prove is_within(@groups, low, group) and not is_within(@groups, high, group)
@@ -452,6 +452,8 @@ fn earlier_of(a: Size?, b: Size?) -> Size? {
 }
 
 fn Forest.is_smaller(self, a: Size?, b: Size?) -> Bool {
+  proved require @is_place(a) and @is_place(b)
+
   group = a else return false
   other = b else return true
   @groups[group].size < @groups[other].size

@@ -2,12 +2,16 @@
 
 pub module
 
+must only panic explicitly
+
 part assemble, conflicts, laws, outline, rules, proofs/names
 
 import ./catalog { Catalog }
 import ./crossing { Crossing, are_all_crossings, cross, crossings }
 import ./forest { Forest, is_within, within_is_smaller }
-import ./placement { Layout, Placement, is_exact, is_justified, kept_sets_never_cross, lay_out }
+import ./placement {
+  Layout, Placement, are_real, is_exact, is_justified, kept_sets_never_cross, lay_out,
+}
 
 // A higher priority is stronger. Of two sets with the same priority, the earlier is stronger. An
 // item that's listed twice counts once.
@@ -61,6 +65,9 @@ pub type Hierarchy<Item: Key + Copy + Owned> {
   forest: Forest,
 }
   claim mirrors(@groups, @forest, @items)
+  claim every id: GroupId {
+    @roots.has(id) == (id < @groups.size and @groups[id].parent is none)
+  }
 
 // Nests each set under the smallest one that contains it, and places each item at its deepest
 // group.
@@ -68,6 +75,7 @@ pub fn arrange<Item: Key + Copy + Owned>(
   sets: [NamedSet<Item>],
   on_conflict: OnConflict = :set_aside,
 ) -> Hierarchy<Item> fails DuplicateName {
+  claim terminates
   claim succeeds == has_unique_names(sets)
   claim if succeeds {
     every position, set in sets {

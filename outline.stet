@@ -6,9 +6,13 @@ pub fn Hierarchy.outline<Item: Key + Copy + Owned + Shown>(self) -> Text {
   var text = ""
 
   // A tree can be thousands of groups deep, so this keeps its own stack.
+  prove every root in @roots { @roots.has(root) }
   var stack = @roots.reversed().map(root => (root, 0))
   while stack.pop() is some((id, depth)) {
+    invariant every waiting in stack { waiting.0 < @groups.size }
+
     group = @groups[id]
+    prove every child in group.children { group.children.has(child) }
     text.add("{"  ".repeat(depth)}{title(group)}")
     if not group.items.is_empty() { text.add(": {listed(group.items)}") }
     text.add("\n")

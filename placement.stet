@@ -50,6 +50,12 @@ pub spec fn blames(
   crossing.is_real(sets) and crossing.weaker == rank and is_in_tree(placements, crossing.stronger)
 }
 
+pub spec fn are_real(placements: [Placement], sets: [Set<Size>]) -> Bool {
+  every placement in placements {
+    if placement is :split(_, crossing) | :set_aside(crossing) { crossing.is_real(sets) }
+  }
+}
+
 pub spec fn is_in_tree(placements: [Placement], rank: Int) -> Bool {
   placements.get(rank) is some(:kept(_) | :split(_, _))
 }

@@ -2,18 +2,16 @@
 
 part of hierarchy
 
-// The conflict is the crossing, if that's a real one.
+// The conflict is between the crossing's two sets.
 spec fn is_described<Item: Key + Copy + Owned>(
   conflict: Conflict<Item>,
   crossing: Crossing,
   sets: [NamedSet<Item>],
   catalog: Catalog<Item>,
 ) -> Bool {
-  if crossing.is_real(catalog.members) {
-    catalog.ranking.get(crossing.stronger) is some(stronger)
-      and catalog.ranking.get(crossing.weaker) is some(weaker)
-      and conflict.is_between(sets, stronger, weaker)
-  }
+  catalog.ranking.get(crossing.stronger) is some(stronger)
+    and catalog.ranking.get(crossing.weaker) is some(weaker)
+    and conflict.is_between(sets, stronger, weaker)
 }
 
 // The set at this rank has its placement as its outcome.
