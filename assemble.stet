@@ -18,8 +18,6 @@ fn assemble<Item: Key + Copy + Owned>(
 
   var groups = groups_of(layout.forest, catalog.items)
   for rank, placement in layout.placements {
-    invariant mirrors(groups, layout.forest, catalog.items)
-
     name = sets[catalog.ranking[rank]].name
     match placement {
       :kept(group) => groups[group].names.push(name)
@@ -74,7 +72,6 @@ fn groups_of<Item: Key + Copy + Owned>(forest: Forest, items: Set<Item>) -> List
 
   var children = List.filled(forest.groups.size, List<GroupId>())
   for id, node in forest.groups {
-    invariant children.size == forest.groups.size
     invariant every parent, listed in children {
       every child: GroupId {
         listed.has(child) == (child < id and forest.groups[child].parent == parent)
@@ -86,7 +83,6 @@ fn groups_of<Item: Key + Copy + Owned>(forest: Forest, items: Set<Item>) -> List
 
   var own_items = List.filled(forest.groups.size, List<Item>())
   for number, home in forest.homes {
-    invariant own_items.size == forest.groups.size
     invariant every group, listed in own_items {
       every item: Item {
         listed.has(item)
@@ -118,8 +114,6 @@ fn outcomes_of<Item: Key + Copy + Owned>(
 
   var outcomes = Map<Text, Outcome<Item>>()
   for rank, placement in placements {
-    invariant every done in 0..rank { is_reported(outcomes, sets, catalog, placements, done) }
-
     prove every done in 0..rank {
       sets[catalog.ranking[done]].name != sets[catalog.ranking[rank]].name
     }

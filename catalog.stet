@@ -76,10 +76,6 @@ fn check_names<Item: Owned>(sets: [NamedSet<Item>]) fails DuplicateName {
       names.has(name) == any done in 0..at { sets[done].name == name }
     }
 
-    invariant every later in 0..at {
-      every earlier in 0..later { sets[earlier].name != sets[later].name }
-    }
-
     if not names.add(set.name) { fail DuplicateName { name: set.name } }
   }
 }
@@ -94,9 +90,6 @@ fn number<Item: Key + Copy + Owned>(edit known: Set<Item>, items: [Item]) -> Set
   var numbers = Set<Size>()
   for at, item in items {
     invariant is_numbering(numbers, items[..at], known)
-    invariant known.size >= old known.size and every position in 0..old known.size {
-      known.key_at(position) == (old known).key_at(position)
-    }
 
     if known.position(item) is some(position) {
       numbers.add(position)

@@ -154,19 +154,10 @@ fn add_crossings(
   claim are_all_crossings(found, sets, weaker + 1)
 
   for at, other in candidates {
-    invariant found.size >= old found.size
-      and every index, crossing in old found { found[index] == crossing }
     invariant every crossing in found {
       crossing.is_real(sets)
         and crossing.weaker <= weaker
         and if crossing.weaker == weaker { at > 0 and crossing.stronger <= candidates[at - 1].rank }
-    }
-
-    invariant every later in 0..found.size {
-      every earlier in 0..later {
-        (found[earlier].weaker, found[earlier].stronger)
-          < (found[later].weaker, found[later].stronger)
-      }
     }
 
     invariant every done in 0..at {

@@ -124,6 +124,7 @@ pub fn Forest.cut(self, set: Set<Size>) -> Pieces {
 
   var pieces = Pieces()
   for item in set {
+    // After each item, the pieces are a finished cut of the items so far.
     invariant @are_pieces(pieces) and @leave_room(pieces, none)
     invariant every other: Size {
       @is_in_any(pieces, other) == (set.has(other) and not _rest.has(other))
@@ -151,7 +152,6 @@ fn Forest.add_item(self, edit pieces: Pieces, item: Size) {
   piece.size += 1
 
   spec after = pieces[home]
-  prove not @is_at(old pieces, home, item)
   proof @with_item(home, before, after, item)
   prove every other: Size {
     every place: Size? {
@@ -159,8 +159,6 @@ fn Forest.add_item(self, edit pieces: Pieces, item: Size) {
         == (@is_at(old pieces, place, other) or (other == item and place == home))
     }
   }
-
-  prove @is_at(pieces, home, item)
 }
 
 // A piece that fills its group is that group, and so belongs to the piece one level up.
@@ -172,7 +170,6 @@ fn Forest.merge_upward(self, edit pieces: Pieces, from: Size?) {
   var place = from
   while place is some(group) and pieces[place].size == @groups[group].size {
     invariant @are_pieces(pieces) and pieces.has(place) and @leave_room(pieces, place)
-    invariant every item: Size { @is_in_any(pieces, item) == @is_in_any(old pieces, item) }
     decreases (1 << 57) - size_at(@groups, place)
 
     @promote(edit pieces, group)
@@ -207,10 +204,6 @@ fn Forest.promote(self, edit pieces: Pieces, group: Size) {
       @is_at(pieces, place, item)
         == if @holds(group, item) { place == parent } else { @is_at(old pieces, place, item) }
     }
-  }
-
-  prove every item: Size {
-    @holds(group, item) == (@is_at(pieces, parent, item) and @is_at(old pieces, group, item))
   }
 }
 
@@ -247,7 +240,6 @@ pub fn Forest.graft(edit self, parent: Size?, piece: Piece) -> Size {
   for item in piece.items { @homes[item] = group }
   for child in piece.groups { @groups[child].parent = group }
 
-  prove is_grafted(before, parent, piece, @groups, @homes)
   proof after_graft(before, parent, piece, @groups, @homes)
   group
 }
@@ -361,11 +353,6 @@ pub fn Forest.oldest_crossed(self, pieces: Pieces) -> Size? {
         or not is_within(@groups, first, group)
     }
 
-    invariant every group: Size {
-      is_within(@groups, meeting, group)
-        or any done: Size? { pieces.has(done) and not is_within(@groups, done, group) }
-    }
-
     invariant every done: Size? {
       if pieces.has(done) and not _rest.has(done) {
         (oldest is not none or done == first) and every group: Size {
@@ -405,7 +392,6 @@ fn Forest.meet(self, a: Size?, b: Size?) -> (Size?, Size?) {
 
   var low = copy a, high = copy b, oldest: Size? = none
   while low != high {
-    invariant @is_place(low) and @is_place(high)
     invariant every group: Size {
       above_a = is_within(@groups, a, group)
       above_b = is_within(@groups, b, group)
@@ -432,7 +418,6 @@ fn Forest.meet(self, a: Size?, b: Size?) -> (Size?, Size?) {
     group = low else never
     proof within_is_smaller(@groups, high, group)
     proof within_is_smaller(@groups, @groups[group].parent, group)
-    prove is_within(@groups, low, group) and not is_within(@groups, high, group)
     oldest = earlier_of(oldest, group)
     low = @groups[group].parent
   }

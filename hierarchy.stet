@@ -126,11 +126,8 @@ pub fn Hierarchy.members(self, group: GroupId) -> List<Item> {
       @beneath_is_own_or_below(item, next)
     }
 
-    spec before = queue
     members.extend(@groups[next].items)
     queue.extend(@groups[next].children)
-    prove every index, child in @groups[next].children { queue[before.size + index] == child }
-    prove every index, id in before { queue[index] == id }
     at += 1
   }
 

@@ -12,14 +12,7 @@ pub proof fn Hierarchy.beneath_is_own_or_below(self, item: Item, group: GroupId)
     child < @groups.size and @groups[child].parent == group
   }
 
-  prove every child in @groups[group].children { @groups[group].children.has(child) }
-
-  if @items.position(item) is some(number) {
-    @forest.through_a_child(@forest.homes[number], group)
-    prove every child in 0..@groups.size {
-      if @forest.groups[child].parent == group { @groups[group].children.has(child) }
-    }
-  }
+  if @items.position(item) is some(number) { @forest.through_a_child(@forest.homes[number], group) }
 }
 
 // An item is listed at just one group, which is inside every group that has it.
@@ -55,7 +48,6 @@ pub proof fn Hierarchy.groups_differ(self, a: GroupId, b: GroupId) {
   claim if @is_inside(a, b) and @is_inside(b, a) { a == b }
 
   @inside_is_within(a, b)
-  @inside_is_within(b, a)
   within_is_smaller(@forest.groups, a, b)
   within_is_smaller(@forest.groups, b, a)
 }

@@ -22,11 +22,6 @@ proof fn Forest.has_outsider(self, set: Set<Size>, pieces: Pieces, group: Size) 
       @has_outsider(set, pieces, inner)
       @nested(inner, group)
     } else {
-      @fits_in_place(group, pieces[group])
-      prove every other: Size {
-        if @is_at(pieces, group, other) { @is_at(pieces, place, other) }
-      }
-
       @has_item(group, pieces[group])
     }
   }
@@ -50,8 +45,6 @@ pub proof fn Forest.nested(self, inner: Size, outer: Size) {
 proof fn Forest.has_item(self, place: Size?, piece: Piece) {
   require @is_piece(place, piece)
   claim any item: Size { @covers(piece, item) }
-
-  count_range(range_list(0, @homes.size), item => @covers(piece, item))
 }
 
 // A group has one of a piece's items only if it's above the piece, or wholly inside it.
@@ -64,8 +57,6 @@ proof fn Forest.above_or_inside(self, place: Size?, piece: Piece, item: Size, gr
     }
   }
 
-  @fits_in_place(place, piece)
-  if place is some(parent) { @nested(parent, group) }
   if piece.groups.first_where(child => @holds(child, item)) is some(child) {
     one_chain(@groups, @homes[item], child, group)
     @nested(group, child)
@@ -96,17 +87,12 @@ pub proof fn Forest.crossed_is_separating(self, set: Set<Size>, pieces: Pieces, 
       }
     } by {
       @above_or_inside(place, pieces[place], item, group)
-      prove every other: Size {
-        if @covers(pieces[place], other) { @is_at(pieces, place, other) and set.has(other) }
-      }
     }
 
     prove every place: Size? {
       if pieces.has(place) {
         any item: Size { @is_at(pieces, place, item) }
       }
-    } by {
-      @has_item(place, pieces[place])
     }
   }
 }
@@ -129,7 +115,6 @@ pub proof fn Forest.cut_for_a_reason(self, set: Set<Size>, pieces: Pieces, a: Si
     within_is_smaller(@groups, high, group)
     prove is_within(@groups, low, group) and not is_within(@groups, high, group)
     @crossed_is_separating(set, pieces, group)
-    prove @crosses(group, set)
     prove every item: Size {
       if @is_at(pieces, low, item) { @holds(group, item) }
     }

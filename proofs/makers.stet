@@ -5,8 +5,6 @@ part of placement
 proof fn stays_exact(before: Forest, after: Forest, set: Set<Size>, placement: Placement) {
   require after.extends(before) and is_exact(before, set, placement)
   claim is_exact(after, set, placement)
-
-  if placement is :split(pieces, _) { after.same_counts(before, pieces) }
 }
 
 // The group is the set, or else a piece that older groups cut off from each of its other items.
@@ -29,8 +27,6 @@ spec fn is_made_for(forest: Forest, group: Int, set: Set<Size>) -> Bool {
 proof fn stays_made_for(before: Forest, after: Forest, group: Size, set: Set<Size>) {
   require after.extends(before) and group < before.groups.size and is_made_for(before, group, set)
   claim is_made_for(after, group, set)
-
-  prove every older in 0..group { after.crosses(older, set) == before.crosses(older, set) }
 }
 
 proof fn piece_is_made_for(

@@ -65,7 +65,6 @@ proof fn members_by_name<Item: Key + Copy + Owned>(
   spec set = sets[catalog.ranking[rank]]
   claim tree.outcomes.get(set.name) is some(outcome) and tree.has_members_of(set, outcome)
 
-  prove is_reported(tree.outcomes, sets, catalog, layout.placements, rank)
   prove every item: Item {
     set.items.has(item)
       == (tree.items.position(item) is some(number) and catalog.members[rank].has(number))
@@ -74,17 +73,6 @@ proof fn members_by_name<Item: Key + Copy + Owned>(
   if layout.placements[rank] is :split(pieces, _) {
     prove every item: Item {
       pieces.count(piece => tree.is_beneath(item, piece)) == Int(set.items.has(item))
-    } by {
-      if tree.items.position(item) is some(number) {
-        count_same(
-          pieces,
-          piece => tree.is_beneath(item, piece),
-          piece => layout.forest.holds(piece, number),
-        )
-        prove layout.forest.count_holding(pieces, number) == Int(set.items.has(item))
-      } else {
-        count_range(pieces, piece => tree.is_beneath(item, piece))
-      }
     }
   }
 
@@ -107,11 +95,6 @@ proof fn conflict_by_name<Item: Key + Copy + Owned>(
   spec position = catalog.ranking[rank]
   claim tree.outcomes.get(sets[position].name) is some(outcome)
     and tree.gave_way_fairly(sets, position, outcome, on_conflict)
-
-  prove is_reported(tree.outcomes, sets, catalog, layout.placements, rank)
-  if layout.placements[rank] is :split(_, crossing) | :set_aside(crossing) {
-    prove is_reported(tree.outcomes, sets, catalog, layout.placements, crossing.stronger)
-  }
 }
 
 proof fn Hierarchy.inside_is_within(self, inner: GroupId, outer: GroupId) {
@@ -177,12 +160,5 @@ proof fn all_conflicts_by_name<Item: Key + Copy + Owned>(
     }
   } by {
     cross_by_number(sets, catalog, a, b)
-    prove a < b
-  }
-
-  prove every a, first in catalog.ranking {
-    every b, second in catalog.ranking {
-      if sets[first].name == sets[second].name { a == b }
-    }
   }
 }

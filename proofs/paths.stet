@@ -41,8 +41,6 @@ pub proof fn Forest.through_a_child(self, place: Size?, group: Size) {
 
   if place is some(inner) and inner < @groups.size {
     @through_a_child(@groups[inner].parent, group)
-    prove is_within(@groups, place, inner)
-    prove is_within(@groups, group, group)
   }
 }
 
@@ -70,7 +68,7 @@ pub proof fn Forest.subset_is_within(self, inner: Size, outer: Size) {
   if every item in 0..@homes.size {
     if @holds(inner, item) { @holds(outer, item) }
   } {
-    count_range(range_list(0, @homes.size), item => @holds(inner, item))
+    // A subset isn't larger, so it can't be the upper of the two.
     count_part(@homes.size, item => @holds(inner, item), item => @holds(outer, item))
     @never_cross(inner, outer)
     within_is_smaller(@groups, outer, inner)

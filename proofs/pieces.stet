@@ -35,12 +35,6 @@ proof fn Forest.with_item(self, place: Size?, before: Piece, after: Piece, item:
     @covers(after, other) == (other == item or @covers(before, other))
   }
 
-  prove after.items[before.items.size] == item
-  prove every other: Int {
-    @covers(after, other) == (other == item or @covers(before, other))
-  }
-
-  count_range(range_list(0, @homes.size), other => @covers(before, other))
   count_differs_at(
     range_list(0, @homes.size),
     item,
@@ -60,12 +54,6 @@ proof fn Forest.with_group(self, place: Size?, before: Piece, after: Piece, grou
     @covers(after, item) == (@covers(before, item) or @holds(group, item))
   }
 
-  prove after.groups[before.groups.size] == group
-  prove every item: Int {
-    @covers(after, item) == (@covers(before, item) or @holds(group, item))
-  }
-
-  count_range(range_list(0, @homes.size), item => @covers(before, item))
   count_union(
     @homes.size,
     item => @covers(before, item),
@@ -89,14 +77,7 @@ proof fn Forest.fits_in_place(self, place: Size?, piece: Piece) {
 
   if place is some(group) {
     prove piece.items.size > 0 or piece.groups.size > 0
-    prove if piece.items.size > 0 {
-      @homes[piece.items[0]] == place
-    } else {
-      @groups[piece.groups[0]].parent == place
-    }
 
-    prove group < @groups.size
-    prove every child in piece.groups { is_within(@groups, child, group) }
     prove every item in 0..@homes.size {
       every child in piece.groups {
         if @holds(child, item) { @holds(group, item) }
@@ -158,9 +139,6 @@ proof fn path_after_graft(
       prove every id in 0..forest.groups.size {
         is_within(groups, forest.groups.size, id) == is_within(groups, parent, id)
       }
-
-      prove is_within(groups, forest.groups.size, forest.groups.size)
-      prove is_within(forest.groups, place, inner)
     }
   }
 }
@@ -185,32 +163,12 @@ proof fn after_graft(forest: Forest, parent: Size?, piece: Piece, groups: [Node]
   }
 
   forest.fits_in_place(parent, piece)
-  prove is_linked(groups, homes)
   prove every item in 0..homes.size {
     is_beneath(groups, homes, added, item) == forest.covers(piece, item) and every id in 0..added {
       is_beneath(groups, homes, id, item) == forest.holds(id, item)
     }
   } by {
     path_after_graft(forest, parent, piece, groups, homes, forest.homes[item])
-    cases piece.items.has(item)
-  }
-
-  prove every id, group in groups {
-    group.size == range_list(0, homes.size).count(item => is_beneath(groups, homes, id, item))
-  } by {
-    if id == added {
-      count_same(
-        range_list(0, homes.size),
-        item => is_beneath(groups, homes, id, item),
-        item => forest.covers(piece, item),
-      )
-    } else {
-      count_same(
-        range_list(0, homes.size),
-        item => is_beneath(groups, homes, id, item),
-        item => forest.holds(id, item),
-      )
-    }
   }
 }
 
@@ -224,22 +182,11 @@ proof fn Forest.still_piece(self, earlier: Forest, place: Size?, piece: Piece) {
 
   earlier.fits_in_place(place, piece)
   prove every item: Size { @covers(piece, item) == earlier.covers(piece, item) }
-  count_same(
-    range_list(0, @homes.size),
-    item => @covers(piece, item),
-    item => earlier.covers(piece, item),
-  )
 }
 
 pub proof fn Forest.same_counts(self, earlier: Forest, groups: [Size]) {
   require @extends(earlier) and every group in groups { group < earlier.groups.size }
   claim every item: Size {
     @count_holding(groups, item) == earlier.count_holding(groups, item)
-  }
-
-  prove every item: Size {
-    @count_holding(groups, item) == earlier.count_holding(groups, item)
-  } by {
-    count_same(groups, group => @holds(group, item), group => earlier.holds(group, item))
   }
 }
