@@ -2,8 +2,6 @@
 
 pub module
 
-must only panic explicitly
-
 part assemble, conflicts, laws, outline, rules, proofs/names
 
 import ./catalog { Catalog }
