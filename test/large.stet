@@ -58,6 +58,13 @@ fn many_identical_sets() {
   check(hierarchy.all_conflicts(sets).is_empty(), "the copies' conflicts")
 }
 
+fn every_pair_crosses() {
+  var sets = List.filled_by(1_000, at => range("tag {at}", 1_000 * at, 1_000 * at + 1_000))
+  for edit set in sets { set.items.push(-1) }
+  check(kept_count(hierarchy.arrange(sets, :split)) == 1, "the one set that's kept")
+  check(hierarchy.all_conflicts(sets).size == 1_000 * 999 / 2, "a conflict for each pair")
+}
+
 fn timed<E>(name: Str, run: fn() fails E) {
   start = Clock.monotonic()
   run()
@@ -70,4 +77,5 @@ fn main() {
   timed("many sets across one", () => many_sets_across_one())
   timed("many sets across a chain", () => many_sets_across_a_chain())
   timed("many identical sets", () => many_identical_sets())
+  timed("every pair crosses", () => every_pair_crosses())
 }

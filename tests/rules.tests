@@ -49,6 +49,13 @@ fn expect_outcomes(tree: Hierarchy<Int>, sets: [NamedSet<Int>], on_conflict: OnC
   expected = Set.of(fates.flat_map(fate => fate.groups)).keys().sorted()
   expect List.filled_by(tree.groups.size, id => bits_of(tree, id)).sorted() == expected
 
+  // The groups of stronger sets come first.
+  makers = List.filled_by(
+    tree.groups.size,
+    id => fates.find_where(fate => fate.groups.has(bits_of(tree, id))) else panic("an extra group"),
+  )
+  expect makers.is_sorted()
+
   for id, group in tree.groups {
     owners = fates.filter(fate => fate.groups.has(bits_of(tree, id)))
     expect group.names == owners.filter(fate => fate.rival is none).map(fate => fate.name)
