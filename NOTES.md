@@ -12,3 +12,11 @@
 5. Each group is under the smallest group that contains it, and each item is at the deepest group that has it.
 6. Sets with the same members share one group.
 7. A set is split into as few pieces as the stronger sets allow.
+
+## Other rules
+- An empty set gets no group, and conflicts with nothing. Its outcome is `:empty`.
+- An item that's listed twice in a set counts once.
+- The tree may have several roots. No group is made up to hold them.
+- A piece is as strong as the set that it came from, so weaker sets give way to it. A weaker set that crosses a split set and nothing in the tree is kept whole.
+- A piece that has the same members as another set or piece shares its group.
+- Outcomes, groups, roots, children and a group's names are listed strongest first. The pieces of one set are in no particular order among themselves, but the same input always gives the same order.
