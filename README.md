@@ -54,7 +54,9 @@ demo/main.stet is a longer example. An item can be anything that can be a Map's 
 A `Conflict` has the names `stronger` and `weaker`, and the items `in_both`, `only_in_stronger` and `only_in_weaker`. `arrange` and `all_conflicts` fail with `DuplicateName` if two sets have the same name.
 
 ## Speed
-Placing a set takes time in proportion to its size. If it crosses others, each of its pieces also costs up to the tree's depth. A million memberships take about a second, and 300,000 small sets need some 350 MB. `all_conflicts` compares each set that doesn't fit with every set that it overlaps, so when most sets cross each other, its time and its answer grow with the square of their number.
+Placing a set takes time in proportion to its size. If it crosses others, each of its pieces also costs up to the tree's depth. A million memberships take about a second, and 300,000 small sets need some 350 MB.
+
+When few pairs cross, `all_conflicts` takes about as long as `arrange`, however many sets are nested or identical. It slows down as more do. At worst, the cost of each membership grows with the square root of the number of conflicts, and finding a conflict's three items can take a pass over all that the two sets share. When most sets cross each other, the answer itself grows with the square of their number.
 
 ## What's proved
 - The items beneath a kept set's group are exactly its members. So are those beneath a split set's pieces, each in one piece.
@@ -72,4 +74,4 @@ These are compared with a brute-force model, on generated sets and on every choi
 - An outcome's conflict is with the strongest set in the way.
 - The tree has no extra groups, nothing is listed twice, `names`, `piece_of` and `unplaced` are right, and stronger sets are listed first.
 
-Generated sets also check that taking out lower-priority sets changes no other set's outcome. The outline is checked on examples, and test/large.stet runs about a million memberships in each of six awkward shapes.
+Generated sets also check that taking out lower-priority sets changes no other set's outcome. The outline is checked on examples, and test/large.stet runs about a million memberships in each of nine awkward shapes.

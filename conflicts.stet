@@ -19,8 +19,6 @@ Conflict<Item: Owned + Shown> is Shown {
 
 // Returns one conflict for every pair of sets that cross, whether or not either would be kept. They
 // are ordered by their weaker set and then by their stronger one, strongest first.
-//
-// Each set that doesn't fit in the tree is compared with every set that it overlaps.
 pub fn all_conflicts<Item: Key + Copy + Owned>(sets: [NamedSet<Item>]) -> List<Conflict<Item>>
     fails DuplicateName {
   claim terminates
@@ -28,12 +26,7 @@ pub fn all_conflicts<Item: Key + Copy + Owned>(sets: [NamedSet<Item>]) -> List<C
   claim if succeeds { are_all_conflicts(result, sets) }
 
   catalog = Catalog.new(sets)
-
-  // Sets that are in one tree can't cross, so a deep hierarchy with few conflicts is quick.
-  layout = lay_out(catalog.members, catalog.items.size, :set_aside)
-  fits = layout.placements.map(placement => placement is :kept(_))
-  proof kept_sets_never_cross(catalog.members, layout)
-  found = crossings(catalog.members, catalog.items.size, fits)
+  found = crossings(catalog.members, catalog.items.size)
   conflicts = found.map(crossing => describe(crossing, sets, catalog))
   proof all_conflicts_by_name(conflicts, found, sets, catalog)
   conflicts

@@ -1,6 +1,8 @@
 // Finds the sets that cross. Items are numbers here, and a set is known by its rank, which is its
 // position in a list that has the strongest first.
 
+import ./holders { Holders, Overlap }
+
 pub data Crossing {
   stronger: Size,
   weaker: Size,
@@ -61,7 +63,7 @@ fn crossing_at(sets: [Set<Size>], stronger: Size, weaker: Size, in_both: Size) -
   Crossing { stronger, weaker, in_both, only_in_stronger, only_in_weaker }
 }
 
-fn first_outside(set: Set<Size>, other: Set<Size>) -> Size? {
+pub fn first_outside(set: Set<Size>, other: Set<Size>) -> Size? {
   for item in set {
     if not other.has(item) { return item }
   }
@@ -69,16 +71,13 @@ fn first_outside(set: Set<Size>, other: Set<Size>) -> Size? {
   none
 }
 
-// The crossings are real and in order, and include each one whose weaker set is before `end`.
-pub spec fn are_all_crossings(found: [Crossing], sets: [Set<Size>], end: Int) -> Bool {
-  (every crossing in found { crossing.is_real(sets) and crossing.weaker < end })
+// The crossings are real and in order, and include every pair that crosses.
+pub spec fn are_all_crossings(found: [Crossing], sets: [Set<Size>]) -> Bool {
+  (every crossing in found { crossing.is_real(sets) })
     and (every later in 0..found.size {
-      every earlier in 0..later {
-        (found[earlier].weaker, found[earlier].stronger)
-          < (found[later].weaker, found[later].stronger)
-      }
+      every earlier in 0..later { found[earlier].pair() < found[later].pair() }
     })
-    and every weaker in 0..min(end, sets.size) {
+    and every weaker in 0..sets.size {
       every stronger in 0..weaker {
         if cross(sets[stronger], sets[weaker]) {
           any crossing in found { crossing.stronger == stronger and crossing.weaker == weaker }
@@ -87,135 +86,132 @@ pub spec fn are_all_crossings(found: [Crossing], sets: [Set<Size>], end: Int) ->
     }
 }
 
-// Returns every pair that crosses, ordered by the weaker set and then by the stronger. Two sets
-// that are both marked in `fits` aren't compared.
-pub fn crossings(sets: [Set<Size>], item_count: Size, fits: [Bool]) -> List<Crossing> {
-  proved require are_numbered(sets, item_count) and fits.size == sets.size
-  proved require every a in 0..sets.size {
-    every b in 0..sets.size {
-      if fits[a] and fits[b] { not cross(sets[a], sets[b]) }
+// Each pair of these ranks that crosses is listed once, in any order, and no other pair is.
+spec fn are_crossings_among(found: [Crossing], sets: [Set<Size>], ranks: [Size]) -> Bool {
+  (every crossing in found {
+    crossing.is_real(sets) and ranks.has(crossing.stronger) and ranks.has(crossing.weaker)
+  })
+    and found.all_distinct(crossing => crossing.pair())
+    and every weaker in 0..sets.size {
+      every stronger in 0..weaker {
+        if ranks.has(stronger) and ranks.has(weaker) and cross(sets[stronger], sets[weaker]) {
+          any crossing in found { crossing.stronger == stronger and crossing.weaker == weaker }
+        }
+      }
     }
+}
+
+fn Crossing.pair(self) -> (Size, Size) { (@weaker, @stronger) }
+
+spec fn Crossing.joins(self, a: Int, b: Int) -> Bool {
+  @stronger == min(a, b) and @weaker == max(a, b)
+}
+
+// Returns every pair that crosses, ordered by the weaker set and then by the stronger.
+pub fn crossings(sets: [Set<Size>], item_count: Size) -> List<Crossing> {
+  proved require are_numbered(sets, item_count)
+  claim are_all_crossings(result, sets)
+
+  var found = List<Crossing>(), holders = Holders.new(item_count)
+  order = largest_first(sets)
+  for turn, rank in order {
+    invariant holders.describes(sets) and holders.innermost.size == item_count
+    invariant holders.ranks == order[..turn] and are_crossings_among(found, sets, holders.ranks)
+
+    added = crossings_with(holders, sets, rank)
+    proof one_more_set(found, added, sets, holders.ranks, rank)
+    found.append(added)
+    holders.add(sets, rank)
   }
 
-  claim are_all_crossings(result, sets, sets.size)
+  prove every rank in 0..sets.size { holders.ranks.has(rank) }
+  spec unsorted = found
+  found.sort_by(crossing => crossing.pair())
+  proof permutation_distinct(found, unsorted, crossing => crossing.pair())
+  found
+}
 
+fn largest_first(sets: [Set<Size>]) -> List<Size> {
+  claim result.all_distinct(rank => rank) and every rank in result { rank < sets.size }
+  claim every rank in 0..sets.size { result.has(rank) }
+
+  var ranks = List<Size>.filled_by(sets.size, rank => rank)
+  ranks.sort_by_int(rank => -sets[rank].size)
+  ranks
+}
+
+// The set at this rank is in each crossing, and has just one with each of the others that it
+// crosses.
+spec fn are_crossings_with(
+  found: [Crossing],
+  sets: [Set<Size>],
+  others: [Size],
+  rank: Size,
+) -> Bool {
+  (every crossing in found {
+    crossing.is_real(sets) and any other in others { crossing.joins(rank, other) }
+  })
+    and found.all_distinct(crossing => crossing.pair())
+    and every other in others {
+      if other < sets.size and rank < sets.size and cross(sets[rank], sets[other]) {
+        any crossing in found { crossing.joins(rank, other) }
+      }
+    }
+}
+
+fn crossings_with(holders: Holders, sets: [Set<Size>], rank: Size) -> List<Crossing> {
+  proved require holders.describes(sets) and are_numbered(sets, holders.innermost.size)
+  proved require rank < sets.size
+  claim are_crossings_with(result, sets, holders.ranks, rank)
+
+  overlaps = holders.overlaps(sets, sets[rank])
   var found = List<Crossing>()
+  for at, overlap in overlaps {
+    invariant found.all_distinct(crossing => crossing.pair())
+    invariant every crossing in found {
+      crossing.is_real(sets) and any done in 0..at { crossing.joins(rank, overlaps[done].rank) }
+    }
 
-  // For each item, the sets so far that have it, and those of them that don't fit.
-  var holders = List.filled(item_count, List<Size>())
-  var misfits = List.filled(item_count, List<Size>())
-  for weaker, set in sets {
-    invariant are_all_crossings(found, sets, weaker)
-    invariant holders.size == item_count and misfits.size == item_count
-    invariant every item in 0..item_count {
-      every rank: Size {
-        holders[item].has(rank) == (rank < weaker and sets[rank].has(item))
-          and misfits[item].has(rank) == (rank < weaker and sets[rank].has(item) and not fits[rank])
+    invariant every done in 0..at {
+      if cross(sets[rank], sets[overlaps[done].rank]) {
+        any crossing in found { crossing.joins(rank, overlaps[done].rank) }
       }
     }
 
-    candidates = if fits[weaker] { overlaps(misfits, set) } else { overlaps(holders, set) }
-    add_crossings(edit found, sets, weaker, candidates)
-    add_holder(edit holders, set, weaker)
-    if not fits[weaker] { add_holder(edit misfits, set, weaker) }
+    if crossing_of(sets, rank, overlap) is some(crossing) { found.push(crossing) }
   }
 
   found
 }
 
-// A set, and an item that it shares with the one that it's being compared with.
-data Overlap { rank: Size, item: Size }
+// Returns none if the set that overlaps this one is inside it.
+fn crossing_of(sets: [Set<Size>], rank: Size, overlap: Overlap) -> Crossing? {
+  proved require rank < sets.size and overlap.is_real(sets, sets[rank])
+  claim if result is some(found) {
+    found.is_real(sets) and found.joins(rank, overlap.rank)
+  } else {
+    not cross(sets[rank], sets[overlap.rank])
+  }
 
-spec fn is_ascending(overlaps: [Overlap]) -> Bool {
-  every later in 0..overlaps.size {
-    every earlier in 0..later { overlaps[earlier].rank < overlaps[later].rank }
+  extra = try first_outside(sets[overlap.rank], sets[rank])
+  is_weaker = overlap.rank < rank
+  Crossing {
+    stronger: min(rank, overlap.rank),
+    weaker: max(rank, overlap.rank),
+    in_both: overlap.shared,
+    only_in_stronger: if is_weaker { extra } else { overlap.lacked },
+    only_in_weaker: if is_weaker { overlap.lacked } else { extra },
   }
 }
 
-fn add_crossings(
-  edit found: List<Crossing>,
+proof fn one_more_set(
+  found: [Crossing],
+  added: [Crossing],
   sets: [Set<Size>],
-  weaker: Size,
-  candidates: [Overlap],
+  ranks: [Size],
+  rank: Size,
 ) {
-  proved require weaker < sets.size
-    and are_all_crossings(found, sets, weaker)
-    and is_ascending(candidates)
-  proved require every other in candidates {
-    other.rank < weaker and sets[other.rank].has(other.item) and sets[weaker].has(other.item)
-  }
-
-  proved require every rank in 0..weaker {
-    if cross(sets[rank], sets[weaker]) {
-      any other in candidates { other.rank == rank }
-    }
-  }
-
-  claim are_all_crossings(found, sets, weaker + 1)
-
-  for at, other in candidates {
-    invariant every crossing in found {
-      crossing.is_real(sets)
-        and crossing.weaker <= weaker
-        and if crossing.weaker == weaker { at > 0 and crossing.stronger <= candidates[at - 1].rank }
-    }
-
-    invariant every done in 0..at {
-      if cross(sets[candidates[done].rank], sets[weaker]) {
-        any crossing in found {
-          crossing.stronger == candidates[done].rank and crossing.weaker == weaker
-        }
-      }
-    }
-
-    if crossing_at(sets, other.rank, weaker, other.item) is some(crossing) { found.push(crossing) }
-  }
-}
-
-fn add_holder(edit holders: [List<Size>], set: Set<Size>, rank: Size) {
-  proved require every item in set { item < holders.size }
-  claim every item in 0..holders.size {
-    every other: Size {
-      holders[item].has(other)
-        == ((old holders)[item].has(other) or (other == rank and set.has(item)))
-    }
-  }
-
-  for item in set {
-    invariant every each in 0..holders.size {
-      every other: Size {
-        holders[each].has(other)
-          == ((old holders)[each].has(other)
-            or (other == rank and set.has(each) and not _rest.has(each)))
-      }
-    }
-
-    holders[item].push(rank)
-  }
-}
-
-// Returns each holder that overlaps the set, in order.
-fn overlaps(holders: [List<Size>], set: Set<Size>) -> List<Overlap> {
-  proved require every item in set { item < holders.size }
-  claim is_ascending(result)
-  claim every found in result { set.has(found.item) and holders[found.item].has(found.rank) }
-  claim every item in set {
-    every rank in holders[item] {
-      any found in result { found.rank == rank }
-    }
-  }
-
-  var shared_with = Map<Size, Size>()
-  for item in set {
-    invariant every rank, shared in shared_with { set.has(shared) and holders[shared].has(rank) }
-    invariant every done in set {
-      if not _rest.has(done) {
-        every rank in holders[done] { shared_with.has(rank) }
-      }
-    }
-
-    for rank in holders[item] { _ = shared_with.get_or_insert(rank, item) }
-  }
-
-  shared_with.map((rank, item) => Overlap { rank, item }).sorted_by(overlap => overlap.rank)
+  require are_crossings_among(found, sets, ranks) and are_crossings_with(added, sets, ranks, rank)
+  require not ranks.has(rank)
+  claim are_crossings_among(found + added, sets, ranks + [rank])
 }

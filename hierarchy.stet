@@ -7,9 +7,7 @@ part assemble, conflicts, laws, outline, rules, proofs/names
 import ./catalog { Catalog }
 import ./crossing { Crossing, are_all_crossings, cross, crossings }
 import ./forest { Forest, is_within, within_is_smaller }
-import ./placement {
-  Layout, Placement, are_real, is_exact, is_justified, kept_sets_never_cross, lay_out,
-}
+import ./placement { Layout, Placement, are_real, is_exact, is_justified, lay_out }
 
 // A higher priority is stronger. Of two sets with the same priority, the earlier is stronger. An
 // item that's listed twice counts once.

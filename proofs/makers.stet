@@ -69,21 +69,3 @@ proof fn crosses_maker(forest: Forest, group: Size, maker: Set<Size>, set: Set<S
   require every older in 0..group { not forest.crosses(older, set) }
   claim cross(maker, set)
 }
-
-pub proof fn kept_sets_never_cross(sets: [Set<Size>], layout: Layout) {
-  require layout.placements.size == sets.size
-  require every rank, set in sets { is_exact(layout.forest, set, layout.placements[rank]) }
-  claim every a in 0..sets.size {
-    every b in 0..sets.size {
-      if layout.placements[a] is :kept(_) and layout.placements[b] is :kept(_) {
-        not cross(sets[a], sets[b])
-      }
-    }
-  } by {
-    if layout.placements[a] is :kept(first) and layout.placements[b] is :kept(second) {
-      layout.forest.never_cross(first, second)
-      layout.forest.nested(first, second)
-      layout.forest.nested(second, first)
-    }
-  }
-}

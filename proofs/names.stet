@@ -139,7 +139,7 @@ proof fn all_conflicts_by_name<Item: Key + Copy + Owned>(
   sets: [NamedSet<Item>],
   catalog: Catalog<Item>,
 ) {
-  require catalog.describes(sets) and are_all_crossings(found, catalog.members, sets.size)
+  require catalog.describes(sets) and are_all_crossings(found, catalog.members)
   require conflicts.size == found.size
   require every at, crossing in found { is_described(conflicts[at], crossing, sets, catalog) }
   claim are_all_conflicts(conflicts, sets)

@@ -65,6 +65,39 @@ fn every_pair_crosses() {
   check(hierarchy.all_conflicts(sets).size == 1_000 * 999 / 2, "a conflict for each pair")
 }
 
+// With few conflicts, listing them should take about as long as arranging the sets. The limit
+// follows this machine's speed. Comparing every two sets that overlap would be far over it.
+fn check_few_conflicts(sets: [NamedSet<Int>], count: Int) {
+  start = Clock.monotonic()
+  _ = hierarchy.arrange(sets)
+  arranged = Clock.monotonic()
+  check(hierarchy.all_conflicts(sets).size == count, "the number of conflicts")
+  check(Clock.monotonic() - arranged < (arranged - start) * 10 + 1s, "the time to list them")
+}
+
+fn one_set_across_a_chain() {
+  var sets = List.filled_by(1_400, at => range("first {at + 2}", 0, at + 2))
+  sets.push(NamedSet { name: "pair", items: [0, -1], priority: 1 })
+  check_few_conflicts(sets, 1_400)
+}
+
+fn one_set_across_copies() {
+  var sets = List.filled_by(10_000, at => range("copy {at}", 0, 100))
+  sets.push(NamedSet { name: "pair", items: [0, -1], priority: 1 })
+  check_few_conflicts(sets, 10_000)
+}
+
+// The two sets of each level cross each other, and contain all those of the levels below.
+fn a_chain_of_crossing_pairs() {
+  var sets = List<NamedSet<Int>>()
+  for level in 1..=700 {
+    sets.push(range("left {level}", -level, level))
+    sets.push(range("right {level}", 1 - level, level + 1))
+  }
+
+  check_few_conflicts(sets, 700)
+}
+
 fn timed<E>(name: Str, run: fn() fails E) {
   start = Clock.monotonic()
   run()
@@ -78,4 +111,7 @@ fn main() {
   timed("many sets across a chain", () => many_sets_across_a_chain())
   timed("many identical sets", () => many_identical_sets())
   timed("every pair crosses", () => every_pair_crosses())
+  timed("one set across a chain", () => one_set_across_a_chain())
+  timed("one set across copies", () => one_set_across_copies())
+  timed("a chain of crossing pairs", () => a_chain_of_crossing_pairs())
 }
