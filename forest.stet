@@ -264,14 +264,13 @@ pub fn Forest.graft_all(edit self, pieces: Pieces) -> List<Size> {
     @count_holding(result, item) == Int((old self).is_in_any(pieces, item))
   }
 
-  claim every group in old @groups.size..@groups.size { @is_one_piece(group, old self, pieces) }
+  claim every group in result { @is_one_piece(group, old self, pieces) }
+  claim every group in old @groups.size..@groups.size { result.has(group) }
 
   var groups = List<Size>()
   for parent, piece in pieces {
-    invariant every group in old @groups.size..@groups.size {
-      @is_one_piece(group, old self, pieces)
-    }
-
+    invariant every group in groups { @is_one_piece(group, old self, pieces) }
+    invariant every group in old @groups.size..@groups.size { groups.has(group) }
     invariant @extends(old self) and every group in groups { group < @groups.size }
     invariant every item, home in old @homes {
       if _rest.has(home) { @homes[item] == home }

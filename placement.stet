@@ -60,11 +60,71 @@ pub spec fn is_in_tree(placements: [Placement], rank: Int) -> Bool {
   placements.get(rank) is some(:kept(_) | :split(_, _))
 }
 
+// The set at this rank was kept as the group, or has it as a piece.
+pub spec fn owns(placements: [Placement], rank: Int, group: Size) -> Bool {
+  match placements.get(rank) {
+    some(:kept(own)) => own == group
+    some(:split(pieces, _)) => pieces.has(group)
+    else => false
+  }
+}
+
+// The set at this rank has a group that crosses `set`.
+pub spec fn is_in_way(forest: Forest, placements: [Placement], rank: Int, set: Set<Size>) -> Bool {
+  any group: Size { owns(placements, rank, group) and forest.crosses(group, set) }
+}
+
+// A set that's stronger than `rank` has a group that crosses `set`, and has just one of a and b.
+pub spec fn are_parted(
+  forest: Forest,
+  placements: [Placement],
+  rank: Int,
+  set: Set<Size>,
+  a: Size,
+  b: Size,
+) -> Bool {
+  any stronger in 0..rank {
+    any group: Size {
+      owns(placements, stronger, group)
+        and forest.crosses(group, set)
+        and forest.holds(group, a) != forest.holds(group, b)
+    }
+  }
+}
+
+// If the set at this rank gave way, it blames the first set that has a group in its way. If it was
+// split, it was only cut where a stronger set's group parts its items.
+pub spec fn is_forced(forest: Forest, placements: [Placement], rank: Int, set: Set<Size>) -> Bool {
+  placement = placements.get(rank) else return false
+  (if placement is :split(_, crossing) | :set_aside(crossing) {
+    crossing.stronger < rank
+      and is_in_way(forest, placements, crossing.stronger, set)
+      and every earlier in 0..crossing.stronger { not is_in_way(forest, placements, earlier, set) }
+  })
+    and if placement is :split(pieces, _) {
+      every piece in pieces {
+        every inside: Size {
+          every outside: Size {
+            if forest.holds(piece, inside)
+                and set.has(outside)
+                and not forest.holds(piece, outside) {
+              are_parted(forest, placements, rank, set, inside, outside)
+            }
+          }
+        }
+      }
+    }
+}
+
 pub fn lay_out(sets: [Set<Size>], item_count: Size, on_conflict: OnConflict) -> Layout {
   proved require are_numbered(sets, item_count)
   claim result.forest.homes.size == item_count and result.placements.size == sets.size
   claim every rank, set in sets { is_exact(result.forest, set, result.placements[rank]) }
   claim every rank in 0..sets.size { is_justified(sets, result.placements, rank, on_conflict) }
+  claim every rank, set in sets { is_forced(result.forest, result.placements, rank, set) }
+  claim every group in 0..result.forest.groups.size {
+    any rank in 0..sets.size { owns(result.placements, rank, group) }
+  }
 
   var forest = Forest.new(item_count), placements = List<Placement>()
 
@@ -78,7 +138,11 @@ pub fn lay_out(sets: [Set<Size>], item_count: Size, on_conflict: OnConflict) -> 
       maker < rank and is_in_tree(placements, maker) and is_made_for(forest, group, sets[maker])
     }
 
+    invariant are_first_owners(makers, placements)
+    invariant every done in 0..rank { is_forced(forest, placements, done, sets[done]) }
+
     spec before = forest
+    spec earlier = placements
     pieces = forest.cut(set)
     proof forest.under_places(pieces)
     if forest.oldest_crossed(pieces) is some(crossed) {
@@ -94,6 +158,8 @@ pub fn lay_out(sets: [Set<Size>], item_count: Size, on_conflict: OnConflict) -> 
         :set_aside => :set_aside(crossing)
         :split => :split(forest.graft_all(pieces), crossing)
       })
+
+      proof new_is_forced(before, forest, placements, makers, set, pieces, crossed)
     } else if pieces.is_empty() {
       placements.push(:empty)
     } else {
@@ -116,7 +182,13 @@ pub fn lay_out(sets: [Set<Size>], item_count: Size, on_conflict: OnConflict) -> 
       piece_is_made_for(before, forest, group, set, pieces)
     }
 
+    prove every done in 0..rank { is_forced(forest, placements, done, sets[done]) } by {
+      stays_forced(before, forest, earlier, placements, makers, done, sets[done])
+    }
+
+    spec old_makers = makers
     makers.grow_to(forest.groups.size, rank)
+    proof one_more_owner(old_makers, makers, earlier, placements)
   }
 
   Layout { forest, placements }
