@@ -4,10 +4,10 @@ pub module
 
 part assemble, conflicts, laws, outline, rules, proofs/names
 
-import ./catalog { Catalog }
+import ./catalog { Catalog, is_numbering, is_ranking }
 import ./crossing { Crossing, are_all_crossings, cross, crossings }
 import ./forest { Forest, is_within, within_is_smaller }
-import ./placement { Layout, Placement, are_real, is_exact, is_justified, lay_out }
+import ./placement { Layout, Placement, are_real, is_exact, is_forced, is_justified, lay_out }
 
 // A higher priority is stronger. Of two sets with the same priority, the earlier is stronger. An
 // item that's listed twice counts once.
@@ -73,13 +73,7 @@ pub fn arrange<Item: Key + Copy + Owned>(
 ) -> Hierarchy<Item> fails DuplicateName {
   claim terminates
   claim succeeds == has_unique_names(sets)
-  claim if succeeds {
-    every position, set in sets {
-      result.outcomes.get(set.name) is some(outcome)
-        and result.has_members_of(set, outcome)
-        and result.gave_way_fairly(sets, position, outcome, on_conflict)
-    }
-  }
+  claim if succeeds { result.arranges(sets, on_conflict) }
 
   catalog = Catalog.new(sets)
   layout = lay_out(catalog.members, catalog.items.size, on_conflict)
@@ -88,9 +82,11 @@ pub fn arrange<Item: Key + Copy + Owned>(
     tree.outcomes.get(sets[position].name) is some(outcome)
       and tree.has_members_of(sets[position], outcome)
       and tree.gave_way_fairly(sets, position, outcome, on_conflict)
+      and tree.gave_way_least(sets, position, outcome)
   } by {
     members_by_name(tree, sets, catalog, layout, rank)
     conflict_by_name(tree, sets, catalog, layout, rank, on_conflict)
+    cut_by_name(tree, sets, catalog, layout, rank)
   }
 
   tree

@@ -73,6 +73,54 @@ pub spec fn Hierarchy.is_beneath(self, item: Item, group: Int) -> Bool {
   @items.position(item) is some(number) and @forest.holds(group, number)
 }
 
+// The set with this name was kept as the group, or has it as a piece.
+pub spec fn Hierarchy.owns(self, name: Str, group: GroupId) -> Bool {
+  match @outcomes.get(name) {
+    some(:kept(own)) => own == group
+    some(:split(pieces, _)) => pieces.has(group)
+    else => false
+  }
+}
+
+// The group and these items have one in common, and each has one that the other lacks.
+pub spec fn Hierarchy.crosses(self, group: Int, items: [Item]) -> Bool {
+  (any item in items { @is_beneath(item, group) })
+    and (any item in items { not @is_beneath(item, group) })
+    and any item: Item { @is_beneath(item, group) and not items.has(item) }
+}
+
+// The set with this name has a group that crosses these items.
+pub spec fn Hierarchy.is_in_way(self, name: Str, items: [Item]) -> Bool {
+  any group: GroupId { @owns(name, group) and @crosses(group, items) }
+}
+
+// A stronger set has a group that crosses the set at this position, and has just one of a and b.
+pub spec fn Hierarchy.are_parted(
+  self,
+  sets: [NamedSet<Item>],
+  position: Int,
+  a: Item,
+  b: Item,
+) -> Bool {
+  any stronger in 0..sets.size {
+    is_stronger(sets, stronger, position) and any group: GroupId {
+      @owns(sets[stronger].name, group)
+        and @crosses(group, sets[position].items)
+        and @is_beneath(a, group) != @is_beneath(b, group)
+    }
+  }
+}
+
+// Each set has an outcome, which follows the rules below.
+pub spec fn Hierarchy.arranges(self, sets: [NamedSet<Item>], on_conflict: OnConflict) -> Bool {
+  every position, set in sets {
+    @outcomes.get(set.name) is some(outcome)
+      and @has_members_of(set, outcome)
+      and @gave_way_fairly(sets, position, outcome, on_conflict)
+      and @gave_way_least(sets, position, outcome)
+  }
+}
+
 // The items beneath the outcome's groups are exactly the set's, and each is beneath only one.
 pub spec fn Hierarchy.has_members_of(self, set: NamedSet<Item>, outcome: Outcome<Item>) -> Bool {
   match outcome {
@@ -110,6 +158,57 @@ pub spec fn Hierarchy.is_reason(
 ) -> Bool {
   (any stronger in 0..sets.size { conflict.is_between(sets, stronger, position) })
     and @outcomes.get(conflict.stronger) is some(:kept(_) | :split(_, _))
+}
+
+// If the set at this position gave way, it had to, and it was cut no more than it had to be.
+pub spec fn Hierarchy.gave_way_least(
+  self,
+  sets: [NamedSet<Item>],
+  position: Int,
+  outcome: Outcome<Item>,
+) -> Bool {
+  match outcome {
+    :split(pieces, conflict) => @is_first_in_way(conflict.stronger, sets, position)
+      and @is_cut_by_stronger(pieces, sets, position)
+    :set_aside(conflict) => @is_first_in_way(conflict.stronger, sets, position)
+    :kept(_) | :empty => true
+  }
+}
+
+// The set with this name is the strongest that's in the way of the one at this position.
+pub spec fn Hierarchy.is_first_in_way(
+  self,
+  name: Str,
+  sets: [NamedSet<Item>],
+  position: Int,
+) -> Bool {
+  any first in 0..sets.size {
+    sets[first].name == name
+      and is_stronger(sets, first, position)
+      and @is_in_way(name, sets[position].items)
+      and every other in 0..sets.size {
+        if is_stronger(sets, other, first) {
+          not @is_in_way(sets[other].name, sets[position].items)
+        }
+      }
+  }
+}
+
+// Two of the set's items are only in different pieces if a stronger set parts them.
+pub spec fn Hierarchy.is_cut_by_stronger(
+  self,
+  pieces: [GroupId],
+  sets: [NamedSet<Item>],
+  position: Int,
+) -> Bool {
+  set = sets.get(position) else return false
+  every piece in pieces {
+    every a: Item {
+      every b in set.items {
+        if @is_beneath(a, piece) and not @is_beneath(b, piece) { @are_parted(sets, position, a, b) }
+      }
+    }
+  }
 }
 
 pub spec fn Hierarchy.is_inside(self, inner: Int, outer: Int) -> Bool {

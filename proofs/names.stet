@@ -97,6 +97,171 @@ proof fn conflict_by_name<Item: Key + Copy + Owned>(
     and tree.gave_way_fairly(sets, position, outcome, on_conflict)
 }
 
+proof fn owners_by_name<Item: Key + Copy + Owned>(
+  tree: Hierarchy<Item>,
+  sets: [NamedSet<Item>],
+  catalog: Catalog<Item>,
+  layout: Layout,
+) {
+  require is_assembled(tree, sets, catalog, layout)
+  claim every rank, position in catalog.ranking {
+    every group: GroupId {
+      tree.owns(sets[position].name, group) == placement.owns(layout.placements, rank, group)
+    }
+  }
+}
+
+proof fn crosses_by_name<Item: Key + Copy + Owned>(
+  tree: Hierarchy<Item>,
+  items: [Item],
+  numbers: Set<Size>,
+  group: GroupId,
+) {
+  require is_numbering(numbers, items, tree.items)
+  claim tree.crosses(group, items) == tree.forest.crosses(group, numbers)
+
+  prove every item: Item {
+    items.has(item) == (tree.items.position(item) is some(number) and numbers.has(number))
+  }
+
+  prove every number: Size {
+    if tree.forest.holds(group, number) or numbers.has(number) {
+      number < tree.items.size
+        and tree.is_beneath(tree.items.key_at(number), group) == tree.forest.holds(group, number)
+        and items.has(tree.items.key_at(number)) == numbers.has(number)
+    }
+  }
+}
+
+// The set at this rank meets the same groups, whether it's known by its name or by its numbers.
+spec fn meets_same<Item: Key + Copy + Owned>(
+  tree: Hierarchy<Item>,
+  sets: [NamedSet<Item>],
+  catalog: Catalog<Item>,
+  placements: [Placement],
+  rank: Size,
+) -> Bool {
+  is_ranking(catalog.ranking, sets)
+    and rank < sets.size
+    and catalog.members.size == sets.size
+    and (every group: GroupId {
+      tree.crosses(group, sets[catalog.ranking[rank]].items)
+        == tree.forest.crosses(group, catalog.members[rank])
+    })
+    and every other, position in catalog.ranking {
+      every group: GroupId {
+        tree.owns(sets[position].name, group) == placement.owns(placements, other, group)
+      }
+    }
+}
+
+proof fn first_by_name<Item: Key + Copy + Owned>(
+  tree: Hierarchy<Item>,
+  sets: [NamedSet<Item>],
+  catalog: Catalog<Item>,
+  placements: [Placement],
+  rank: Size,
+  first: Size,
+) {
+  require meets_same(tree, sets, catalog, placements, rank) and first < rank
+  require placement.is_in_way(tree.forest, placements, first, catalog.members[rank])
+  require every earlier in 0..first {
+    not placement.is_in_way(tree.forest, placements, earlier, catalog.members[rank])
+  }
+
+  claim tree.is_first_in_way(sets[catalog.ranking[first]].name, sets, catalog.ranking[rank])
+
+  spec items = sets[catalog.ranking[rank]].items
+  prove every other, at in catalog.ranking {
+    tree.is_in_way(sets[at].name, items)
+      == placement.is_in_way(tree.forest, placements, other, catalog.members[rank])
+  }
+
+  prove every other, at in catalog.ranking {
+    if is_stronger(sets, at, catalog.ranking[first]) { other < first }
+  }
+
+  prove is_stronger(sets, catalog.ranking[first], catalog.ranking[rank])
+}
+
+proof fn parted_by_name<Item: Key + Copy + Owned>(
+  tree: Hierarchy<Item>,
+  sets: [NamedSet<Item>],
+  catalog: Catalog<Item>,
+  placements: [Placement],
+  rank: Size,
+  a: Item,
+  b: Item,
+) {
+  require meets_same(tree, sets, catalog, placements, rank)
+  claim if tree.items.position(a) is some(x)
+      and tree.items.position(b) is some(y)
+      and placement.are_parted(tree.forest, placements, rank, catalog.members[rank], x, y) {
+    tree.are_parted(sets, catalog.ranking[rank], a, b)
+  }
+
+  prove every stronger in 0..rank {
+    is_stronger(sets, catalog.ranking[stronger], catalog.ranking[rank]) and every group: GroupId {
+      if placement.owns(placements, stronger, group)
+          and tree.forest.crosses(group, catalog.members[rank])
+          and tree.is_beneath(a, group) != tree.is_beneath(b, group) {
+        tree.are_parted(sets, catalog.ranking[rank], a, b)
+      }
+    }
+  }
+}
+
+proof fn cut_by_name<Item: Key + Copy + Owned>(
+  tree: Hierarchy<Item>,
+  sets: [NamedSet<Item>],
+  catalog: Catalog<Item>,
+  layout: Layout,
+  rank: Size,
+) {
+  require is_assembled(tree, sets, catalog, layout) and rank < sets.size
+  require is_forced(layout.forest, layout.placements, rank, catalog.members[rank])
+
+  spec position = catalog.ranking[rank]
+  claim tree.outcomes.get(sets[position].name) is some(outcome)
+    and tree.gave_way_least(sets, position, outcome)
+
+  spec items = sets[position].items
+  spec numbers = catalog.members[rank]
+  prove meets_same(tree, sets, catalog, layout.placements, rank) by {
+    owners_by_name(tree, sets, catalog, layout)
+    prove every group: GroupId {
+      tree.crosses(group, items) == layout.forest.crosses(group, numbers)
+    } by {
+      crosses_by_name(tree, items, numbers, group)
+    }
+  }
+
+  prove is_reported(tree.outcomes, sets, catalog, layout.placements, rank)
+  if layout.placements[rank] is :split(_, crossing) | :set_aside(crossing) {
+    first_by_name(tree, sets, catalog, layout.placements, rank, crossing.stronger)
+  }
+
+  if layout.placements[rank] is :split(pieces, _) {
+    prove every item in items {
+      tree.items.position(item) is some(number) and numbers.has(number)
+    }
+
+    prove every piece in pieces {
+      every a: Item {
+        every b in items {
+          if tree.is_beneath(a, piece) and not tree.is_beneath(b, piece) {
+            tree.are_parted(sets, position, a, b)
+          }
+        }
+      }
+    } by {
+      parted_by_name(tree, sets, catalog, layout.placements, rank, a, b)
+    }
+
+    prove tree.is_cut_by_stronger(pieces, sets, position)
+  }
+}
+
 proof fn Hierarchy.inside_is_within(self, inner: GroupId, outer: GroupId) {
   require inner < @groups.size and outer < @groups.size
   claim if @is_inside(inner, outer) { is_within(@forest.groups, inner, outer) }
