@@ -2,7 +2,7 @@
 
 pub module
 
-part assemble, conflicts, laws, outline, rules, proofs/names
+part assemble, conflicts, laws, outline, rules, proofs/cuts, proofs/names
 
 import ./catalog { Catalog, is_numbering, is_ranking }
 import ./crossing { Crossing, are_all_crossings, cross, crossings }

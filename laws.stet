@@ -1,4 +1,4 @@
-// What's true of the shape of every Hierarchy.
+// What's true of the shape of every Hierarchy, and what follows from the claims on `arrange`.
 
 part of hierarchy
 
@@ -50,4 +50,115 @@ pub proof fn Hierarchy.groups_differ(self, a: GroupId, b: GroupId) {
   @inside_is_within(a, b)
   within_is_smaller(@forest.groups, a, b)
   within_is_smaller(@forest.groups, b, a)
+}
+
+// No group is empty, and two that share an item are nested.
+pub proof fn Hierarchy.groups_never_cross(self, a: GroupId, b: GroupId) {
+  claim (a < @groups.size) == any item: Item { @is_beneath(item, a) }
+  claim if any item: Item { @is_beneath(item, a) and @is_beneath(item, b) } {
+    @is_inside(a, b) or @is_inside(b, a)
+  }
+
+  @has_member(a)
+  @forest.never_cross(a, b)
+  @forest.nested(a, b)
+  @forest.nested(b, a)
+}
+
+// A set gives way exactly if a stronger set has a group that crosses it.
+pub proof fn Hierarchy.kept_if_it_fits(
+  self,
+  sets: [NamedSet<Item>],
+  on_conflict: OnConflict,
+  position: Size,
+) {
+  require @arranges(sets, on_conflict) and position < sets.size
+
+  spec set = sets[position]
+  claim (@outcomes.get(set.name) is some(:empty)) == set.items.is_empty()
+  claim (@outcomes.get(set.name) is some(:kept(_) | :empty)) == every stronger in 0..sets.size {
+    if is_stronger(sets, stronger, position) { not @is_in_way(sets[stronger].name, set.items) }
+  }
+
+  if @outcomes.get(set.name) is some(:kept(own)) {
+    @groups_never_cross(own, own)
+    prove every group: GroupId { not @crosses(group, set.items) } by {
+      @groups_never_cross(own, group)
+    }
+  }
+}
+
+// The group or piece that has one of a set's items has all the others too, except those that a
+// stronger set parts from it.
+pub proof fn Hierarchy.pieces_are_exact(
+  self,
+  sets: [NamedSet<Item>],
+  on_conflict: OnConflict,
+  position: Size,
+  piece: GroupId,
+  a: Item,
+) {
+  require @arranges(sets, on_conflict) and position < sets.size
+  require @owns(sets[position].name, piece) and @is_beneath(a, piece)
+  claim every b: Item {
+    @is_beneath(b, piece) == (sets[position].items.has(b) and not @are_parted(sets, position, a, b))
+  }
+
+  @owns_its_items(sets[position], piece)
+  prove every group: GroupId {
+    every b: Item {
+      if @crosses(group, sets[position].items) and @is_beneath(b, piece) {
+        @is_beneath(a, group) == @is_beneath(b, group)
+      }
+    }
+  } by {
+    @groups_never_cross(piece, group)
+  }
+}
+
+// There's no way to cut a split set into fewer parts that cross none of the stronger sets' groups.
+pub proof fn Hierarchy.pieces_are_fewest(
+  self,
+  sets: [NamedSet<Item>],
+  on_conflict: OnConflict,
+  position: Size,
+  parts: [List<Item>],
+) {
+  require @arranges(sets, on_conflict) and position < sets.size
+  require every item: Item {
+    sets[position].items.has(item) == any part in parts { part.has(item) }
+  }
+
+  require every part in parts {
+    every stronger in 0..sets.size {
+      if is_stronger(sets, stronger, position) { not @is_in_way(sets[stronger].name, part) }
+    }
+  }
+
+  claim if @outcomes.get(sets[position].name) is some(:split(pieces, _)) {
+    pieces.size <= parts.size
+  }
+
+  if @outcomes.get(sets[position].name) is some(:split(pieces, _)) {
+    prove @has_members_of(sets[position], @outcomes[sets[position].name])
+      and @is_cut_by_stronger(pieces, sets, position)
+    prove every piece in pieces {
+      any part in parts { @meets(piece, part) }
+    } by {
+      @groups_never_cross(piece, piece)
+      @owns_its_items(sets[position], piece)
+    }
+
+    prove every part in parts {
+      every later in 0..pieces.size {
+        every earlier in 0..later {
+          not (@meets(pieces[earlier], part) and @meets(pieces[later], part))
+        }
+      }
+    } by {
+      @part_is_in_one_piece(sets, position, pieces, part, earlier, later)
+    }
+
+    @no_more_than(pieces, parts)
+  }
 }
