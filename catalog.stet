@@ -2,7 +2,7 @@
 // whatever an item is.
 
 import ./crossing { are_numbered }
-import ./hierarchy { DuplicateName, NamedSet, has_unique_names, is_stronger }
+import ./hierarchy { DuplicateName, NamedSet, has_unique_names, is_ranking }
 
 pub type Catalog<Item: Key + Copy + Owned> {
   // Every item once. An item's position here is its number.
@@ -13,18 +13,6 @@ pub type Catalog<Item: Key + Copy + Owned> {
   pub readonly members: List<Set<Size>>,
 }
   claim are_numbered(@members, @items.size)
-
-// Each position is listed once, strongest first.
-pub spec fn is_ranking<Item: Owned>(ranking: [Size], sets: [NamedSet<Item>]) -> Bool {
-  ranking.size == sets.size
-    and (every position in ranking { position < sets.size })
-    and (every position in 0..sets.size {
-      any ranked in ranking { ranked == position }
-    })
-    and every later in 0..ranking.size {
-      every earlier in 0..later { is_stronger(sets, ranking[earlier], ranking[later]) }
-    }
-}
 
 // `numbers` has the positions in `known` of exactly these items.
 pub spec fn is_numbering<Item: Key + Owned>(

@@ -2,9 +2,9 @@
 
 pub module
 
-part assemble, conflicts, laws, outline, rules, proofs/cuts, proofs/names
+part assemble, conflicts, laws, outline, rules, proofs/cuts, proofs/names, proofs/weaker
 
-import ./catalog { Catalog, is_numbering, is_ranking }
+import ./catalog { Catalog, is_numbering }
 import ./crossing { Crossing, are_all_crossings, cross, crossings }
 import ./forest { Forest, is_within, within_is_smaller }
 import ./placement { Layout, Placement, are_real, is_exact, is_forced, is_justified, lay_out }

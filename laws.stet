@@ -162,3 +162,26 @@ pub proof fn Hierarchy.pieces_are_fewest(
     @no_more_than(pieces, parts)
   }
 }
+
+// Adding, removing, changing or reordering weaker sets has no effect on what becomes of a set, or
+// on how it's cut.
+pub proof fn Hierarchy.weaker_sets_change_nothing(
+  self,
+  sets: [NamedSet<Item>],
+  ranking: [Size],
+  other: Hierarchy<Item>,
+  others: [NamedSet<Item>],
+  other_ranking: [Size],
+  on_conflict: OnConflict,
+  count: Size,
+) {
+  require @arranges(sets, on_conflict) and other.arranges(others, on_conflict)
+  require share_strongest(sets, ranking, others, other_ranking, count)
+  decreases count
+  claim every rank in 0..count { @agrees_with(other, sets[ranking[rank]].name) }
+
+  if count > 0 {
+    @weaker_sets_change_nothing(sets, ranking, other, others, other_ranking, on_conflict, count - 1)
+    @next_agrees(sets, ranking, other, others, other_ranking, on_conflict, count - 1)
+  }
+}

@@ -15,6 +15,38 @@ pub spec fn is_stronger<Item: Owned>(sets: [NamedSet<Item>], a: Int, b: Int) -> 
     and (sets[a].priority > sets[b].priority or (sets[a].priority == sets[b].priority and a < b))
 }
 
+// Each position is listed once, strongest first.
+pub spec fn is_ranking<Item: Owned>(ranking: [Size], sets: [NamedSet<Item>]) -> Bool {
+  ranking.size == sets.size
+    and (every position in ranking { position < sets.size })
+    and (every position in 0..sets.size {
+      any ranked in ranking { ranked == position }
+    })
+    and every later in 0..ranking.size {
+      every earlier in 0..later { is_stronger(sets, ranking[earlier], ranking[later]) }
+    }
+}
+
+// The `count` strongest sets are the same in both lists, and rank in the same order. The weaker
+// sets may differ in any way.
+pub spec fn share_strongest<Item: Equal + Owned>(
+  sets: [NamedSet<Item>],
+  ranking: [Size],
+  others: [NamedSet<Item>],
+  other_ranking: [Size],
+  count: Int,
+) -> Bool {
+  is_ranking(ranking, sets)
+    and is_ranking(other_ranking, others)
+    and count <= sets.size
+    and count <= others.size
+    and every rank in 0..count {
+      set = sets[ranking[rank]]
+      other = others[other_ranking[rank]]
+      set.name == other.name and set.items == other.items
+    }
+}
+
 // The conflict names the sets at these positions, an item in both, and one in each alone.
 pub spec fn Conflict.is_between<Item: Equal + Owned>(
   self,
@@ -214,5 +246,32 @@ pub spec fn Hierarchy.is_cut_by_stronger(
 pub spec fn Hierarchy.is_inside(self, inner: Int, outer: Int) -> Bool {
   every item: Item {
     if @is_beneath(item, inner) { @is_beneath(item, outer) }
+  }
+}
+
+// The set with this name fares alike in both trees: it gives way to the same set or to none, and
+// has the same group or pieces.
+pub spec fn Hierarchy.agrees_with(self, other: Hierarchy<Item>, name: Str) -> Bool {
+  @has_same_outcome(other, name) and @has_groups_of(other, name) and other.has_groups_of(self, name)
+}
+
+pub spec fn Hierarchy.has_same_outcome(self, other: Hierarchy<Item>, name: Str) -> Bool {
+  match (@outcomes.get(name), other.outcomes.get(name)) {
+    (some(:kept(_)), some(:kept(_))) | (some(:empty), some(:empty)) => true
+    (some(:split(_, a)), some(:split(_, b))) | (some(:set_aside(a)), some(:set_aside(b))) =>
+      a.stronger == b.stronger
+    else => false
+  }
+}
+
+// For each group that the set owns in the other tree, it owns one here with the same members.
+pub spec fn Hierarchy.has_groups_of(self, other: Hierarchy<Item>, name: Str) -> Bool {
+  every theirs: GroupId {
+    if other.owns(name, theirs) {
+      any ours: GroupId {
+        @owns(name, ours)
+          and every item: Item { @is_beneath(item, ours) == other.is_beneath(item, theirs) }
+      }
+    }
   }
 }

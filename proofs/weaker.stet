@@ -1,0 +1,206 @@
+// Lemmas that compare two trees whose strongest sets are the same.
+
+part of hierarchy
+
+proof fn Hierarchy.has_same_obstacles(self, other: Hierarchy<Item>, name: Str, items: [Item]) {
+  require @has_groups_of(other, name)
+  claim if other.is_in_way(name, items) { @is_in_way(name, items) }
+}
+
+// The sets that are stronger than one are those before it in the ranking.
+proof fn stronger_is_earlier<Item: Owned>(sets: [NamedSet<Item>], ranking: [Size], rank: Size) {
+  require is_ranking(ranking, sets) and rank < sets.size
+  claim every position in 0..sets.size {
+    is_stronger(sets, position, ranking[rank])
+      == any earlier in 0..rank { ranking[earlier] == position }
+  }
+}
+
+proof fn Hierarchy.parts_the_same(
+  self,
+  sets: [NamedSet<Item>],
+  ranking: [Size],
+  other: Hierarchy<Item>,
+  others: [NamedSet<Item>],
+  other_ranking: [Size],
+  rank: Size,
+  a: Item,
+  b: Item,
+) {
+  require share_strongest(sets, ranking, others, other_ranking, rank + 1)
+  require every earlier in 0..rank { @has_groups_of(other, sets[ranking[earlier]].name) }
+  claim if other.are_parted(others, other_ranking[rank], a, b) {
+    @are_parted(sets, ranking[rank], a, b)
+  }
+
+  stronger_is_earlier(others, other_ranking, rank)
+  spec items = sets[ranking[rank]].items
+  prove items == others[other_ranking[rank]].items
+  prove every earlier in 0..rank {
+    every theirs: GroupId {
+      if other.owns(others[other_ranking[earlier]].name, theirs)
+          and other.crosses(theirs, items)
+          and other.is_beneath(a, theirs) != other.is_beneath(b, theirs) {
+        @are_parted(sets, ranking[rank], a, b)
+      }
+    }
+  } by {
+    spec name = sets[ranking[earlier]].name
+    prove is_stronger(sets, ranking[earlier], ranking[rank]) and other.owns(name, theirs)
+    prove any ours: GroupId {
+      @owns(name, ours) and @crosses(ours, items) and @is_beneath(a, ours) != @is_beneath(b, ours)
+    }
+  }
+}
+
+// A set is blocked by the first set in the ranking that's in its way, and by no other.
+proof fn Hierarchy.outcome_by_rank(
+  self,
+  sets: [NamedSet<Item>],
+  ranking: [Size],
+  on_conflict: OnConflict,
+  rank: Size,
+) {
+  require @arranges(sets, on_conflict) and is_ranking(ranking, sets) and rank < sets.size
+
+  spec set = sets[ranking[rank]]
+  claim match @outcomes.get(set.name) {
+    some(:kept(_) | :empty) => every earlier in 0..rank {
+      not @is_in_way(sets[ranking[earlier]].name, set.items)
+    }
+    some(:split(_, conflict) | :set_aside(conflict)) => any first in 0..rank {
+      sets[ranking[first]].name == conflict.stronger
+        and @is_in_way(sets[ranking[first]].name, set.items)
+        and every earlier in 0..first { not @is_in_way(sets[ranking[earlier]].name, set.items) }
+    }
+    none => false
+  }
+
+  claim (@outcomes.get(set.name) is some(:empty)) == set.items.is_empty()
+  claim if @outcomes.get(set.name) is some(:split(_, _)) { on_conflict is :split }
+  claim if @outcomes.get(set.name) is some(:set_aside(_)) { on_conflict is :set_aside }
+
+  @kept_if_it_fits(sets, on_conflict, ranking[rank])
+  stronger_is_earlier(sets, ranking, rank)
+  if @outcomes.get(set.name) is some(:split(_, conflict) | :set_aside(conflict)) {
+    prove @is_first_in_way(conflict.stronger, sets, ranking[rank])
+  }
+}
+
+proof fn Hierarchy.owns_each_item(self, set: NamedSet<Item>, item: Item) {
+  require @outcomes.get(set.name) is some(outcome)
+    and @has_members_of(set, outcome)
+    and outcome is not :set_aside(_)
+  require set.items.has(item)
+  claim any group: GroupId { @owns(set.name, group) and @is_beneath(item, group) }
+
+  if @outcomes.get(set.name) is some(:split(pieces, _)) {
+    count_range(pieces, piece => @is_beneath(item, piece))
+    prove every piece in pieces { @owns(set.name, piece) }
+  }
+}
+
+proof fn Hierarchy.cuts_the_same(
+  self,
+  sets: [NamedSet<Item>],
+  position: Size,
+  other: Hierarchy<Item>,
+  others: [NamedSet<Item>],
+  other_position: Size,
+  on_conflict: OnConflict,
+) {
+  require @arranges(sets, on_conflict) and other.arranges(others, on_conflict)
+  require position < sets.size and other_position < others.size
+
+  spec set = sets[position]
+
+  require set.name == others[other_position].name and set.items == others[other_position].items
+  require if @outcomes.get(set.name) is some(:set_aside(_)) {
+    other.outcomes.get(set.name) is some(:set_aside(_))
+  }
+
+  require every a: Item {
+    every b: Item {
+      @are_parted(sets, position, a, b) == other.are_parted(others, other_position, a, b)
+    }
+  }
+
+  claim @has_groups_of(other, set.name)
+
+  prove every theirs: GroupId {
+    if other.owns(set.name, theirs) {
+      any item in set.items { other.is_beneath(item, theirs) }
+    }
+  } by {
+    other.owns_its_items(others[other_position], theirs)
+    other.has_member(theirs)
+  }
+
+  prove every theirs: GroupId {
+    every a in set.items {
+      if other.owns(set.name, theirs) {
+        any ours: GroupId { @owns(set.name, ours) and @is_beneath(a, ours) }
+      }
+    }
+  } by {
+    @owns_each_item(set, a)
+  }
+
+  prove every theirs: GroupId {
+    every ours: GroupId {
+      every a in set.items {
+        if other.owns(set.name, theirs)
+            and @owns(set.name, ours)
+            and other.is_beneath(a, theirs)
+            and @is_beneath(a, ours) {
+          every item: Item { @is_beneath(item, ours) == other.is_beneath(item, theirs) }
+        }
+      }
+    }
+  } by {
+    @pieces_are_exact(sets, on_conflict, position, ours, a)
+    other.pieces_are_exact(others, on_conflict, other_position, theirs, a)
+  }
+}
+
+proof fn Hierarchy.next_agrees(
+  self,
+  sets: [NamedSet<Item>],
+  ranking: [Size],
+  other: Hierarchy<Item>,
+  others: [NamedSet<Item>],
+  other_ranking: [Size],
+  on_conflict: OnConflict,
+  rank: Size,
+) {
+  require @arranges(sets, on_conflict) and other.arranges(others, on_conflict)
+  require share_strongest(sets, ranking, others, other_ranking, rank + 1)
+  require every earlier in 0..rank { @agrees_with(other, sets[ranking[earlier]].name) }
+  claim @agrees_with(other, sets[ranking[rank]].name)
+
+  spec set = sets[ranking[rank]]
+  prove every earlier in 0..rank {
+    @is_in_way(sets[ranking[earlier]].name, set.items)
+      == other.is_in_way(others[other_ranking[earlier]].name, others[other_ranking[rank]].items)
+  } by {
+    @has_same_obstacles(other, sets[ranking[earlier]].name, set.items)
+    other.has_same_obstacles(self, sets[ranking[earlier]].name, set.items)
+  }
+
+  prove @has_same_outcome(other, set.name) by {
+    @outcome_by_rank(sets, ranking, on_conflict, rank)
+    other.outcome_by_rank(others, other_ranking, on_conflict, rank)
+  }
+
+  prove every a: Item {
+    every b: Item {
+      @are_parted(sets, ranking[rank], a, b) == other.are_parted(others, other_ranking[rank], a, b)
+    }
+  } by {
+    @parts_the_same(sets, ranking, other, others, other_ranking, rank, a, b)
+    other.parts_the_same(others, other_ranking, self, sets, ranking, rank, a, b)
+  }
+
+  @cuts_the_same(sets, ranking[rank], other, others, other_ranking[rank], on_conflict)
+  other.cuts_the_same(others, other_ranking[rank], self, sets, ranking[rank], on_conflict)
+}
