@@ -16,15 +16,10 @@ fn assemble<Item: Key + Copy + Owned>(
 
   claim is_assembled(result, sets, catalog, layout)
 
+  outcomes = outcomes_of(layout.placements, sets, catalog)
   var groups = groups_of(layout.forest, catalog.items)
-  for rank, placement in layout.placements {
-    name = sets[catalog.ranking[rank]].name
-    match placement {
-      :kept(group) => groups[group].names.push(name)
-      :split(pieces, _) => for piece in pieces { groups[piece].piece_of.push(name) }
-      :set_aside(_) | :empty => {}
-    }
-  }
+  proof outcomes_have_groups(outcomes, sets, catalog, layout)
+  add_labels(edit groups, outcomes)
 
   var roots = List<GroupId>(), unplaced = List<Item>()
   for id, group in groups {
@@ -39,7 +34,6 @@ fn assemble<Item: Key + Copy + Owned>(
     if home is none { unplaced.push(catalog.items.key_at(number)) }
   }
 
-  outcomes = outcomes_of(layout.placements, sets, catalog)
   Hierarchy { groups, roots, outcomes, unplaced, items: catalog.items, forest: layout.forest }
 }
 
@@ -69,6 +63,7 @@ spec fn mirrors<Item: Key + Copy + Owned>(
 fn groups_of<Item: Key + Copy + Owned>(forest: Forest, items: Set<Item>) -> List<Group<Item>> {
   proved require items.size == forest.homes.size
   claim mirrors(result, forest, items)
+  claim every group in result { group.names.is_empty() and group.piece_of.is_empty() }
 
   var children = List.filled(forest.groups.size, List<GroupId>())
   for id, node in forest.groups {
@@ -103,6 +98,56 @@ fn groups_of<Item: Key + Copy + Owned>(forest: Forest, items: Set<Item>) -> List
   })
 }
 
+// Lists each set at the groups that its outcome names.
+fn add_labels<Item: Owned>(edit groups: [Group<Item>], outcomes: Map<Text, Outcome<Item>>) {
+  proved require every group in groups { group.names.is_empty() and group.piece_of.is_empty() }
+  proved require every at in 0..outcomes.size { has_groups(outcomes.value_at(at), groups.size) }
+  claim are_labeled(groups, outcomes)
+  claim every id, group in old groups { differs_in_labels(groups[id], group) }
+
+  for at in 0..outcomes.size {
+    invariant every id, group in old groups { differs_in_labels(groups[id], group) }
+    invariant every id, group in groups {
+      (every name: Text {
+        group.names.has(name) == (is_before(outcomes, name, at) and is_kept_as(outcomes, name, id))
+          and group.piece_of.has(name)
+            == (is_before(outcomes, name, at) and has_piece(outcomes, name, id))
+      })
+        and follow(group.names, outcomes)
+        and follow(group.piece_of, outcomes)
+    }
+
+    name = outcomes.key_at(at)
+    match outcomes.value_at(at) {
+      :kept(group) => groups[group].names.push(name)
+      :split(pieces, _) => label_pieces(edit groups, pieces, name)
+      :set_aside(_) | :empty => {}
+    }
+  }
+}
+
+fn label_pieces<Item: Owned>(edit groups: [Group<Item>], pieces: [GroupId], name: Str) {
+  proved require pieces.all_distinct(piece => piece)
+    and every piece in pieces { piece < groups.size }
+  claim every id, group in old groups {
+    differs_in_labels(groups[id], group)
+      and groups[id].names == group.names
+      and groups[id].piece_of
+        == if pieces.has(id) { group.piece_of + [name] } else { group.piece_of }
+  }
+
+  for at, piece in pieces {
+    invariant every id, group in old groups {
+      differs_in_labels(groups[id], group)
+        and groups[id].names == group.names
+        and groups[id].piece_of
+          == if pieces[..at].has(id) { group.piece_of + [name] } else { group.piece_of }
+    }
+
+    groups[piece].piece_of.push(name)
+  }
+}
+
 fn outcomes_of<Item: Key + Copy + Owned>(
   placements: [Placement],
   sets: [NamedSet<Item>],
@@ -111,9 +156,12 @@ fn outcomes_of<Item: Key + Copy + Owned>(
   proved require catalog.describes(sets) and placements.size == sets.size
   proved require are_real(placements, catalog.members)
   claim every rank in 0..sets.size { is_reported(result, sets, catalog, placements, rank) }
+  claim is_in_rank_order(result, sets, catalog.ranking)
 
   var outcomes = Map<Text, Outcome<Item>>()
   for rank, placement in placements {
+    invariant is_in_rank_order(outcomes, sets, catalog.ranking[..rank])
+
     prove every done in 0..rank {
       sets[catalog.ranking[done]].name != sets[catalog.ranking[rank]].name
     }

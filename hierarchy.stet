@@ -2,7 +2,15 @@
 
 pub module
 
-part assemble, conflicts, laws, outline, rules, proofs/cuts, proofs/names, proofs/weaker
+part assemble
+part conflicts
+part laws
+part outline
+part rules
+part proofs/cuts
+part proofs/labels
+part proofs/names
+part proofs/weaker
 
 import ./catalog { Catalog, is_numbering }
 import ./crossing { Crossing, are_all_crossings, cross, crossings }
@@ -61,6 +69,7 @@ pub type Hierarchy<Item: Key + Copy + Owned> {
   forest: Forest,
 }
   claim mirrors(@groups, @forest, @items)
+  claim are_labeled(@groups, @outcomes)
   claim every id: GroupId {
     @roots.has(id) == (id < @groups.size and @groups[id].parent is none)
   }
@@ -74,6 +83,10 @@ pub fn arrange<Item: Key + Copy + Owned>(
   claim terminates
   claim succeeds == has_unique_names(sets)
   claim if succeeds { result.arranges(sets, on_conflict) }
+  claim if succeeds { result.lists_strongest_first(sets) }
+  claim if succeeds {
+    every group in result.groups { group.names.size + group.piece_of.size > 0 }
+  }
 
   catalog = Catalog.new(sets)
   layout = lay_out(catalog.members, catalog.items.size, on_conflict)
@@ -89,6 +102,8 @@ pub fn arrange<Item: Key + Copy + Owned>(
     cut_by_name(tree, sets, catalog, layout, rank)
   }
 
+  proof outcomes_by_strength(tree, sets, catalog, layout)
+  proof each_group_has_a_label(tree, sets, catalog, layout)
   tree
 }
 

@@ -107,11 +107,7 @@ pub spec fn Hierarchy.is_beneath(self, item: Item, group: Int) -> Bool {
 
 // The set with this name was kept as the group, or has it as a piece.
 pub spec fn Hierarchy.owns(self, name: Str, group: GroupId) -> Bool {
-  match @outcomes.get(name) {
-    some(:kept(own)) => own == group
-    some(:split(pieces, _)) => pieces.has(group)
-    else => false
-  }
+  is_kept_as(@outcomes, name, group) or has_piece(@outcomes, name, group)
 }
 
 // The group and these items have one in common, and each has one that the other lacks.
@@ -241,6 +237,57 @@ pub spec fn Hierarchy.is_cut_by_stronger(
       }
     }
   }
+}
+
+// The outcomes are those of these sets and no others, strongest first.
+pub spec fn Hierarchy.lists_strongest_first(self, sets: [NamedSet<Item>]) -> Bool {
+  @outcomes.size == sets.size and every a in 0..sets.size {
+    every b in 0..sets.size {
+      if is_stronger(sets, a, b) { comes_before(@outcomes, sets[a].name, sets[b].name) }
+    }
+  }
+}
+
+// A group's `names` are the sets that were kept as it, and its `piece_of` are those that have it as
+// a piece. Each is listed once, in the order of the outcomes.
+pub spec fn are_labeled<Item: Owned>(
+  groups: [Group<Item>],
+  outcomes: Map<Text, Outcome<Item>>,
+) -> Bool {
+  every id, group in groups {
+    (every name: Text {
+      group.names.has(name) == is_kept_as(outcomes, name, id)
+        and group.piece_of.has(name) == has_piece(outcomes, name, id)
+    })
+      and follow(group.names, outcomes)
+      and follow(group.piece_of, outcomes)
+  }
+}
+
+pub spec fn is_kept_as<Item: Owned>(
+  outcomes: Map<Text, Outcome<Item>>,
+  name: Str,
+  group: GroupId,
+) -> Bool {
+  outcomes.get(name) is some(:kept(own)) and own == group
+}
+
+pub spec fn has_piece<Item: Owned>(
+  outcomes: Map<Text, Outcome<Item>>,
+  name: Str,
+  group: GroupId,
+) -> Bool {
+  outcomes.get(name) is some(:split(pieces, _)) and pieces.has(group)
+}
+
+pub spec fn follow<Item: Owned>(names: [Text], outcomes: Map<Text, Outcome<Item>>) -> Bool {
+  every later in 0..names.size {
+    every earlier in 0..later { comes_before(outcomes, names[earlier], names[later]) }
+  }
+}
+
+pub spec fn comes_before<Item: Owned>(outcomes: Map<Text, Outcome<Item>>, a: Str, b: Str) -> Bool {
+  outcomes.position(a) is some(first) and outcomes.position(b) is some(second) and first < second
 }
 
 pub spec fn Hierarchy.is_inside(self, inner: Int, outer: Int) -> Bool {

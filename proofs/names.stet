@@ -45,6 +45,7 @@ spec fn is_assembled<Item: Key + Copy + Owned>(
 ) -> Bool {
   catalog.describes(sets)
     and layout.placements.size == sets.size
+    and is_in_rank_order(tree.outcomes, sets, catalog.ranking)
     and identical(tree.items, catalog.items)
     and identical(tree.forest, layout.forest)
     and every rank in 0..sets.size {

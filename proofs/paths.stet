@@ -57,6 +57,13 @@ pub proof fn Forest.never_cross(self, a: Size, b: Size) {
   }
 }
 
+pub proof fn Forest.has_member(self, group: Size) {
+  require group < @groups.size
+  claim any item in 0..@homes.size { @holds(group, item) }
+
+  count_range(range_list(0, @homes.size), item => is_beneath(@groups, @homes, group, item))
+}
+
 pub proof fn Forest.subset_is_within(self, inner: Size, outer: Size) {
   require inner < @groups.size and outer < @groups.size
   claim if every item in 0..@homes.size {

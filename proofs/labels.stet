@@ -1,0 +1,118 @@
+// Lemmas about the order of the outcomes, and the names that are listed at each group.
+
+part of hierarchy
+
+spec fn is_in_rank_order<Item: Owned>(
+  outcomes: Map<Text, Outcome<Item>>,
+  sets: [NamedSet<Item>],
+  ranking: [Size],
+) -> Bool {
+  outcomes.size == ranking.size and every rank, position in ranking {
+    position < sets.size and outcomes.key_at(rank) == sets[position].name
+  }
+}
+
+spec fn is_before<Item: Owned>(outcomes: Map<Text, Outcome<Item>>, name: Str, end: Int) -> Bool {
+  outcomes.position(name) is some(at) and at < end
+}
+
+// The outcome's groups exist, and none is listed twice.
+spec fn has_groups<Item: Owned>(outcome: Outcome<Item>, group_count: Int) -> Bool {
+  match outcome {
+    :kept(group) => group < group_count
+    :split(pieces, _) => pieces.all_distinct(piece => piece)
+      and every piece in pieces { piece < group_count }
+    :set_aside(_) | :empty => true
+  }
+}
+
+// The two are the same but for `names` and `piece_of`.
+spec fn differs_in_labels<Item: Owned>(a: Group<Item>, b: Group<Item>) -> Bool {
+  a.parent == b.parent
+    and a.children == b.children
+    and identical(a.items, b.items)
+    and a.size == b.size
+}
+
+// A piece that was listed twice would have its items counted twice.
+proof fn pieces_differ(forest: Forest, pieces: [Size]) {
+  require every piece in pieces { piece < forest.groups.size }
+  require every item: Size { forest.count_holding(pieces, item) <= 1 }
+  claim pieces.all_distinct(piece => piece)
+
+  prove every piece in pieces {
+    any item in 0..forest.homes.size { forest.holds(piece, item) }
+  } by {
+    forest.has_member(piece)
+  }
+
+  prove every later in 0..pieces.size {
+    every earlier in 0..later {
+      every item in 0..forest.homes.size {
+        not (forest.holds(pieces[earlier], item) and forest.holds(pieces[later], item))
+      }
+    }
+  } by {
+    counts_both(pieces, earlier, later, piece => forest.holds(piece, item))
+    prove forest.count_holding(pieces, item) <= 1
+  }
+}
+
+proof fn outcomes_have_groups<Item: Key + Copy + Owned>(
+  outcomes: Map<Text, Outcome<Item>>,
+  sets: [NamedSet<Item>],
+  catalog: Catalog<Item>,
+  layout: Layout,
+) {
+  require catalog.describes(sets)
+    and layout.placements.size == sets.size
+    and is_in_rank_order(outcomes, sets, catalog.ranking)
+  require every rank in 0..sets.size {
+    is_reported(outcomes, sets, catalog, layout.placements, rank)
+      and is_exact(layout.forest, catalog.members[rank], layout.placements[rank])
+  }
+
+  claim every rank in 0..outcomes.size {
+    has_groups(outcomes.value_at(rank), layout.forest.groups.size)
+  } by {
+    prove is_reported(outcomes, sets, catalog, layout.placements, rank)
+    if layout.placements[rank] is :split(pieces, _) { pieces_differ(layout.forest, pieces) }
+  }
+}
+
+proof fn outcomes_by_strength<Item: Key + Copy + Owned>(
+  tree: Hierarchy<Item>,
+  sets: [NamedSet<Item>],
+  catalog: Catalog<Item>,
+  layout: Layout,
+) {
+  require is_assembled(tree, sets, catalog, layout)
+  claim tree.lists_strongest_first(sets)
+
+  prove every rank, position in catalog.ranking {
+    tree.outcomes.position(sets[position].name) == rank
+  }
+}
+
+proof fn each_group_has_a_label<Item: Key + Copy + Owned>(
+  tree: Hierarchy<Item>,
+  sets: [NamedSet<Item>],
+  catalog: Catalog<Item>,
+  layout: Layout,
+) {
+  require is_assembled(tree, sets, catalog, layout)
+  require every group in 0..layout.forest.groups.size {
+    any rank in 0..sets.size { placement.owns(layout.placements, rank, group) }
+  }
+
+  claim every group in tree.groups { group.names.size + group.piece_of.size > 0 }
+
+  owners_by_name(tree, sets, catalog, layout)
+  prove every id, group in tree.groups {
+    every rank, position in catalog.ranking {
+      if placement.owns(layout.placements, rank, id) {
+        group.names.has(sets[position].name) or group.piece_of.has(sets[position].name)
+      }
+    }
+  }
+}
