@@ -21,7 +21,7 @@ fn assemble<Item: Key + Copy + Owned>(
   proof outcomes_have_groups(outcomes, sets, catalog, layout)
   add_labels(edit groups, outcomes)
 
-  var roots = List<GroupId>(), unplaced = List<Item>()
+  var roots = List<GroupId>()
   for id, group in groups {
     invariant every root: GroupId {
       roots.has(root) == (root < id and groups[root].parent is none)
@@ -30,10 +30,7 @@ fn assemble<Item: Key + Copy + Owned>(
     if group.parent is none { roots.push(id) }
   }
 
-  for number, home in layout.forest.homes {
-    if home is none { unplaced.push(catalog.items.key_at(number)) }
-  }
-
+  unplaced = homeless(layout.forest, catalog.items)
   Hierarchy { groups, roots, outcomes, unplaced, items: catalog.items, forest: layout.forest }
 }
 
@@ -96,6 +93,35 @@ fn groups_of<Item: Key + Copy + Owned>(forest: Forest, items: Set<Item>) -> List
     items: own_items[id],
     size: forest.groups[id].size,
   })
+}
+
+fn homeless<Item: Key + Copy + Owned>(forest: Forest, items: Set<Item>) -> List<Item> {
+  proved require items.size == forest.homes.size
+  claim are_homeless(result, forest, items)
+
+  var found = List<Item>()
+  for number, home in forest.homes {
+    invariant every item: Item {
+      found.count_of(item)
+        == Int(items.position(item) is some(done) and done < number and forest.homes[done] is none)
+    }
+
+    if home is none { found.push(items.key_at(number)) }
+  }
+
+  found
+}
+
+// Each item that's in no group is listed once, and no other is.
+spec fn are_homeless<Item: Key + Copy + Owned>(
+  listed: [Item],
+  forest: Forest,
+  items: Set<Item>,
+) -> Bool {
+  every item: Item {
+    listed.count_of(item)
+      == Int(items.position(item) is some(number) and forest.homes.get(number) is some(none))
+  }
 }
 
 // Lists each set at the groups that its outcome names.

@@ -27,6 +27,13 @@ pub spec fn is_numbering<Item: Key + Owned>(
     }
 }
 
+// Each number is that of an item in one of the sets.
+pub spec fn are_all_used(members: [Set<Size>], item_count: Size) -> Bool {
+  every number in 0..item_count {
+    any set in members { set.has(number) }
+  }
+}
+
 pub spec fn Catalog.describes(self, sets: [NamedSet<Item>]) -> Bool {
   has_unique_names(sets)
     and is_ranking(@ranking, sets)
@@ -36,14 +43,16 @@ pub spec fn Catalog.describes(self, sets: [NamedSet<Item>]) -> Bool {
 
 pub fn Catalog.new(sets: [NamedSet<Item>]) -> Catalog<Item> fails DuplicateName {
   claim succeeds == has_unique_names(sets)
-  claim if succeeds { result.describes(sets) }
+  claim if succeeds {
+    result.describes(sets) and are_all_used(result.members, result.items.size)
+  }
 
   check_names(sets)
 
   ranking = rank(sets)
   var items = Set<Item>(), members = List<Set<Size>>()
   for at, position in ranking {
-    invariant members.size == at
+    invariant members.size == at and are_all_used(members, items.size)
     invariant every done in 0..at {
       is_numbering(members[done], sets[ranking[done]].items, items)
     }
@@ -75,9 +84,12 @@ fn number<Item: Key + Copy + Owned>(edit known: Set<Item>, items: [Item]) -> Set
     known.key_at(position) == (old known).key_at(position)
   }
 
+  claim every position in old known.size..known.size { result.has(position) }
+
   var numbers = Set<Size>()
   for at, item in items {
     invariant is_numbering(numbers, items[..at], known)
+    invariant every position in old known.size..known.size { numbers.has(position) }
 
     if known.position(item) is some(position) {
       numbers.add(position)

@@ -12,7 +12,7 @@ part proofs/labels
 part proofs/names
 part proofs/weaker
 
-import ./catalog { Catalog, is_numbering }
+import ./catalog { Catalog, are_all_used, is_numbering }
 import ./crossing { Crossing, are_all_crossings, cross, crossings }
 import ./forest { Forest, is_within, within_is_smaller }
 import ./placement { Layout, Placement, are_real, is_exact, is_forced, is_justified, lay_out }
@@ -70,6 +70,7 @@ pub type Hierarchy<Item: Key + Copy + Owned> {
 }
   claim mirrors(@groups, @forest, @items)
   claim are_labeled(@groups, @outcomes)
+  claim are_homeless(@unplaced, @forest, @items)
   claim every id: GroupId {
     @roots.has(id) == (id < @groups.size and @groups[id].parent is none)
   }
@@ -88,6 +89,12 @@ pub fn arrange<Item: Key + Copy + Owned>(
     every group in result.groups { group.names.size + group.piece_of.size > 0 }
   }
 
+  claim if succeeds {
+    every item: Item {
+      result.unplaced.count_of(item) == Int(result.is_left_out(item, sets))
+    }
+  }
+
   catalog = Catalog.new(sets)
   layout = lay_out(catalog.members, catalog.items.size, on_conflict)
   tree = assemble(sets, catalog, layout)
@@ -104,6 +111,13 @@ pub fn arrange<Item: Key + Copy + Owned>(
 
   proof outcomes_by_strength(tree, sets, catalog, layout)
   proof each_group_has_a_label(tree, sets, catalog, layout)
+  prove every item: Item {
+    tree.unplaced.count_of(item) == Int(tree.is_left_out(item, sets))
+  } by {
+    known_if_in_a_set(sets, catalog, item)
+    tree.placed_unless_set_aside(sets, on_conflict, item)
+  }
+
   tree
 }
 

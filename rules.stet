@@ -239,13 +239,23 @@ pub spec fn Hierarchy.is_cut_by_stronger(
   }
 }
 
+// The item is in some of the sets, and all of those were set aside.
+pub spec fn Hierarchy.is_left_out(self, item: Item, sets: [NamedSet<Item>]) -> Bool {
+  (any set in sets { set.items.has(item) }) and every set in sets {
+    if set.items.has(item) { @outcomes.get(set.name) is some(:set_aside(_)) }
+  }
+}
+
 // The outcomes are those of these sets and no others, strongest first.
 pub spec fn Hierarchy.lists_strongest_first(self, sets: [NamedSet<Item>]) -> Bool {
-  @outcomes.size == sets.size and every a in 0..sets.size {
-    every b in 0..sets.size {
-      if is_stronger(sets, a, b) { comes_before(@outcomes, sets[a].name, sets[b].name) }
+  (every name: Text {
+    @outcomes.has(name) == any set in sets { set.name == name }
+  })
+    and every a in 0..sets.size {
+      every b in 0..sets.size {
+        if is_stronger(sets, a, b) { comes_before(@outcomes, sets[a].name, sets[b].name) }
+      }
     }
-  }
 }
 
 // A group's `names` are the sets that were kept as it, and its `piece_of` are those that have it as

@@ -1,4 +1,5 @@
-// Lemmas about the order of the outcomes, and the names that are listed at each group.
+// Lemmas about the order of the outcomes, the names that are listed at each group, and the items
+// that are in none.
 
 part of hierarchy
 
@@ -113,6 +114,52 @@ proof fn each_group_has_a_label<Item: Key + Copy + Owned>(
       if placement.owns(layout.placements, rank, id) {
         group.names.has(sets[position].name) or group.piece_of.has(sets[position].name)
       }
+    }
+  }
+}
+
+proof fn known_if_in_a_set<Item: Key + Copy + Owned>(
+  sets: [NamedSet<Item>],
+  catalog: Catalog<Item>,
+  item: Item,
+) {
+  require catalog.describes(sets) and are_all_used(catalog.members, catalog.items.size)
+  claim catalog.items.has(item) == any set in sets { set.items.has(item) }
+
+  prove every rank, position in catalog.ranking {
+    sets[position].items.has(item)
+      == (catalog.items.position(item) is some(number) and catalog.members[rank].has(number))
+  }
+}
+
+proof fn Hierarchy.placed_unless_set_aside(
+  self,
+  sets: [NamedSet<Item>],
+  on_conflict: OnConflict,
+  item: Item,
+) {
+  require @arranges(sets, on_conflict) and @lists_strongest_first(sets)
+  require every group in @groups { group.names.size + group.piece_of.size > 0 }
+  claim (@items.position(item) is some(number) and @forest.homes[number] is not none)
+    == any set in sets {
+      set.items.has(item) and @outcomes.get(set.name) is not some(:set_aside(_))
+    }
+
+  if @items.position(item) is some(number) and @forest.homes[number] is some(home) {
+    spec group = @groups[home]
+    spec name = if group.names.size > 0 { group.names[0] } else { group.piece_of[0] }
+    prove group.names.has(name) or group.piece_of.has(name)
+    prove @owns(name, home) and @is_beneath(item, home)
+    prove every set in sets {
+      if set.name == name { set.items.has(item) }
+    } by {
+      @owns_its_items(set, home)
+    }
+  } else {
+    prove every set in sets {
+      if set.items.has(item) { @outcomes.get(set.name) is some(:set_aside(_)) }
+    } by {
+      if @outcomes.get(set.name) is not some(:set_aside(_)) { @owns_each_item(set, item) }
     }
   }
 }
