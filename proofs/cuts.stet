@@ -5,8 +5,12 @@ part of hierarchy
 proof fn Hierarchy.has_member(self, group: GroupId) {
   claim (group < @groups.size) == any item: Item { @is_beneath(item, group) }
 
-  prove every number in 0..@items.size {
-    @is_beneath(@items.key_at(number), group) == @forest.holds(group, number)
+  if group < @groups.size {
+    @forest.has_member(group)
+    if range_list(0, @items.size).first_where(number => @forest.holds(group, number))
+        is some(number) {
+      prove @is_beneath(@items.key_at(number), group)
+    }
   }
 
   prove every number in 0..@items.size {
