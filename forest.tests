@@ -1,5 +1,7 @@
 // Adds a set, and returns the group of each of its pieces.
 fn Forest.add(edit self, items: [Size]) -> List<Size> {
+  require items.all(item => item < @homes.size)
+
   var groups = List<Size>()
   for parent, piece in @cut(Set.of(items)) { groups.push(@graft(parent, piece)) }
   groups

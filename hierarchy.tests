@@ -27,6 +27,7 @@ test "a repeated name is refused" {
   sets = [set("a", "x"), set("b", "y"), set("a", "z")]
   expect all_conflicts(sets) fails DuplicateName { name: "a" }
   expect arrange(sets) fails DuplicateName { name: "a" }
+  expect "{DuplicateName { name: "a" }}" == "more than one set is named a"
 }
 
 test "each set is under the smallest one that contains it, and each item at its deepest group" {

@@ -3,6 +3,8 @@ import ./crossing { crossings }
 type Item = Size where it <= 7
 
 fn holders_of(sets: [Set<Size>]) -> Holders {
+  require sets.all(set => set.all(item => item < 8))
+
   var holders = Holders.new(8)
   for rank in 0..sets.size { holders.add(sets, rank) }
   holders

@@ -16,6 +16,23 @@ pub fn named(drawn: [Drawn]) -> List<NamedSet<Int>> {
   })
 }
 
+pub const wide_item_count = 48
+pub type WideItem = Int where 0 <= it < wide_item_count
+
+// A run of items, and perhaps one from elsewhere. These make larger sets and deeper trees.
+pub data Run { a: WideItem, b: WideItem, stray: WideItem?, priority: Priority }
+
+pub fn named_runs(runs: [Run]) -> List<NamedSet<Int>> {
+  var sets = List<NamedSet<Int>>()
+  for at, run in runs {
+    var items = List.filled_by((run.a - run.b).abs() + 1, step => min(run.a, run.b) + step)
+    if run.stray is some(item) { items.insert(0, item) }
+    sets.push(NamedSet { name: "s{at}", items, priority: run.priority })
+  }
+
+  sets
+}
+
 pub fn contains(outer: [Int], inner: [Int]) -> Bool { inner.all(item => outer.has(item)) }
 
 pub fn cross(a: [Int], b: [Int]) -> Bool {
@@ -80,6 +97,8 @@ pub fn fates(sets: [NamedSet<Int>], may_split: Bool) -> List<Fate> {
 
 // Tries every part of a set, and returns those that fit and aren't inside another that does.
 fn largest_parts(members: Bits, stronger: [Fate]) -> List<Bits> {
+  if members >= 1 << 8 { return cut_at_borders(members, stronger) }
+
   var largest = List<Bits>()
   for part in reverse 1..members + 1 {
     if not is_subset(part, members) or largest.any(larger => is_subset(part, larger)) { continue }
@@ -87,4 +106,17 @@ fn largest_parts(members: Bits, stronger: [Fate]) -> List<Bits> {
   }
 
   largest.reversed()
+}
+
+// For a set with too many parts to try. Cuts it at the border of each group that it crosses.
+fn cut_at_borders(members: Bits, stronger: [Fate]) -> List<Bits> {
+  var parts: List<Bits> = [members]
+  for group in stronger.flat_map(fate => fate.groups) {
+    if fits_with(group, members) { continue }
+    inside = parts.map(part => part & group)
+    outside = parts.map(part => part & ~group)
+    parts = (inside + outside).filter(part => part != 0)
+  }
+
+  parts.sorted()
 }

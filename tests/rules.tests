@@ -1,7 +1,7 @@
 // Checks the rules in NOTES.md on generated sets.
 
 import hierarchy { Conflict, Hierarchy, NamedSet, OnConflict, Outcome }
-import ./model { Bits, Drawn, Fate, Priority }
+import ./model { Bits, Drawn, Fate, Priority, Run }
 
 fn expect_real(conflict: Conflict<Int>, sets: [NamedSet<Int>]) {
   stronger = model.set_named(sets, conflict.stronger)
@@ -14,11 +14,14 @@ fn expect_real(conflict: Conflict<Int>, sets: [NamedSet<Int>]) {
   expect not stronger.items.has(conflict.only_in_weaker)
 }
 
-test "all_conflicts has exactly the pairs that cross" (drawn: List<Drawn>) {
-  sets = model.named(drawn)
+fn expect_conflicts(sets: [NamedSet<Int>]) {
   conflicts = hierarchy.all_conflicts(sets)
   expect conflicts.map(found => (found.stronger, found.weaker)) == model.crossing_pairs(sets)
   for conflict in conflicts { expect_real(conflict, sets) }
+}
+
+test "all_conflicts has exactly the pairs that cross" (drawn: List<Drawn>) {
+  expect_conflicts(model.named(drawn))
 }
 
 fn fate_of(tree: Hierarchy<Int>, name: Str) -> Fate {
@@ -63,7 +66,7 @@ fn expect_outcomes(tree: Hierarchy<Int>, sets: [NamedSet<Int>], on_conflict: OnC
   }
 }
 
-fn expect_shape(tree: Hierarchy<Int>, sets: [NamedSet<Int>]) {
+fn expect_shape(tree: Hierarchy<Int>, sets: [NamedSet<Int>], item_count: Int) {
   ids = List<Size>.filled_by(tree.groups.size, id => id)
   members = ids.map(id => bits_of(tree, id))
   expect tree.roots == ids.filter(id => tree.groups[id].parent is none)
@@ -74,7 +77,7 @@ fn expect_shape(tree: Hierarchy<Int>, sets: [NamedSet<Int>]) {
     expect group.size == tree.members(id).size and group.size == Set.of(tree.members(id)).size
   }
 
-  for item in 0..8 {
+  for item in 0..item_count {
     holders = ids.filter(id => model.is_subset(1 << item, members[id]))
     deepest = holders.min_by(id => tree.groups[id].size)
     expect tree.group_of(item) == deepest
@@ -85,14 +88,50 @@ fn expect_shape(tree: Hierarchy<Int>, sets: [NamedSet<Int>]) {
   }
 }
 
-fn expect_rules(sets: [NamedSet<Int>], on_conflict: OnConflict) {
+// A group's line, and then those of its children.
+fn lines_of(tree: Hierarchy<Int>, id: Size, indent: Str) -> List<Text> {
+  group = tree.groups[id]
+  labels = group.names + group.piece_of.map(name => "part of {name}")
+  items = if group.items.is_empty() {
+    ""
+  } else {
+    ": {group.items.map(item => "{item}").join(", ")}"
+  }
+
+  var lines: List<Text> = ["{indent}{labels.join(" = ")}{items}"]
+  for child in group.children { lines.append(lines_of(tree, child, "{indent}  ")) }
+  lines
+}
+
+fn expect_outline(tree: Hierarchy<Int>) {
+  outline = tree.outline()
+  lines = outline.lines().map(line => "{line}")
+  expect lines[..tree.groups.size] == tree.roots.flat_map(root => lines_of(tree, root, ""))
+
+  // There's a note for each set that wasn't kept whole, and one for any items that were left out.
+  notes = lines[tree.groups.size..]
+  others = tree.outcomes.keys().filter(name => tree.outcomes[name] is not :kept(_))
+  expect notes.size == others.size + Int(not tree.unplaced.is_empty())
+  for at, name in others {
+    expect notes[at].contains(" {name} crosses ") or notes[at] == "! {name} is empty"
+  }
+}
+
+fn expect_rules(sets: [NamedSet<Int>], on_conflict: OnConflict, item_count: Int = 8) {
   tree = hierarchy.arrange(sets, on_conflict)
   expect_outcomes(tree, sets, on_conflict)
-  expect_shape(tree, sets)
+  expect_shape(tree, sets, item_count)
+  expect_outline(tree)
 }
 
 test "generated sets are arranged as the model says" (drawn: List<Drawn>, on_conflict: OnConflict) {
   expect_rules(model.named(drawn), on_conflict)
+}
+
+test "so are larger sets, of 48 items" (runs: List<Run>, on_conflict: OnConflict) {
+  sets = model.named_runs(runs)
+  expect_rules(sets, on_conflict, model.wide_item_count)
+  expect_conflicts(sets)
 }
 
 test "so is every choice of three sets of four items" {
@@ -105,6 +144,7 @@ test "so is every choice of three sets of four items" {
     for b in subsets {
       for c in subsets {
         for on_conflict in OnConflict.all { expect_rules(model.named([a, b, c]), on_conflict) }
+        expect_conflicts(model.named([a, b, c]))
       }
     }
   }
@@ -121,5 +161,6 @@ test "taking out lower-priority sets changes nothing for the rest" (
   alone = hierarchy.arrange(stronger, on_conflict)
   for set in stronger {
     expect with_all.outcomes[set.name] == alone.outcomes[set.name]
+    expect fate_of(with_all, set.name) == fate_of(alone, set.name)
   }
 }
