@@ -23,10 +23,6 @@ fn assemble<Item: Key + Copy + Owned>(
 
   var roots = List<GroupId>()
   for id, group in groups {
-    invariant every root: GroupId {
-      roots.has(root) == (root < id and groups[root].parent is none)
-    }
-
     if group.parent is none { roots.push(id) }
   }
 
@@ -101,11 +97,6 @@ fn homeless<Item: Key + Copy + Owned>(forest: Forest, items: Set<Item>) -> List<
 
   var found = List<Item>()
   for number, home in forest.homes {
-    invariant every item: Item {
-      found.count_of(item)
-        == Int(items.position(item) is some(done) and done < number and forest.homes[done] is none)
-    }
-
     if home is none { found.push(items.key_at(number)) }
   }
 
@@ -132,7 +123,6 @@ fn add_labels<Item: Owned>(edit groups: [Group<Item>], outcomes: Map<Text, Outco
   claim every id, group in old groups { differs_in_labels(groups[id], group) }
 
   for at in 0..outcomes.size {
-    invariant every id, group in old groups { differs_in_labels(groups[id], group) }
     invariant every id, group in groups {
       (every name: Text {
         group.names.has(name) == (is_before(outcomes, name, at) and is_kept_as(outcomes, name, id))

@@ -89,7 +89,6 @@ fn number<Item: Key + Copy + Owned>(edit known: Set<Item>, items: [Item]) -> Set
   var numbers = Set<Size>()
   for at, item in items {
     invariant is_numbering(numbers, items[..at], known)
-    invariant every position in old known.size..known.size { numbers.has(position) }
 
     if known.position(item) is some(position) {
       numbers.add(position)

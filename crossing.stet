@@ -115,7 +115,6 @@ pub fn crossings(sets: [Set<Size>], item_count: Size) -> List<Crossing> {
   var found = List<Crossing>(), holders = Holders.new(item_count)
   order = largest_first(sets)
   for turn, rank in order {
-    invariant holders.describes(sets) and holders.innermost.size == item_count
     invariant holders.ranks == order[..turn] and are_crossings_among(found, sets, holders.ranks)
 
     added = crossings_with(holders, sets, rank)
@@ -124,10 +123,7 @@ pub fn crossings(sets: [Set<Size>], item_count: Size) -> List<Crossing> {
     holders.add(sets, rank)
   }
 
-  prove every rank in 0..sets.size { holders.ranks.has(rank) }
-  spec unsorted = found
   found.sort_by(crossing => crossing.pair())
-  proof permutation_distinct(found, unsorted, crossing => crossing.pair())
   found
 }
 
@@ -167,7 +163,6 @@ fn crossings_with(holders: Holders, sets: [Set<Size>], rank: Size) -> List<Cross
   overlaps = holders.overlaps(sets, sets[rank])
   var found = List<Crossing>()
   for at, overlap in overlaps {
-    invariant found.all_distinct(crossing => crossing.pair())
     invariant every crossing in found {
       crossing.is_real(sets) and any done in 0..at { crossing.joins(rank, overlaps[done].rank) }
     }

@@ -416,7 +416,6 @@ fn Forest.meet(self, a: Size?, b: Size?) -> (Size?, Size?) {
     if @is_smaller(high, low) { swap(edit low, edit high) }
     group = low else never
     proof within_is_smaller(@groups, high, group)
-    proof within_is_smaller(@groups, @groups[group].parent, group)
     oldest = earlier_of(oldest, group)
     low = @groups[group].parent
   }

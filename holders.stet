@@ -144,8 +144,8 @@ pub fn Holders.overlaps(self, sets: [Set<Size>], set: Set<Size>) -> List<Overlap
 
   var found = List<Overlap>(), seen = Set<Size>()
   for shared in set {
-    invariant @is_search(sets, set, found, seen, none)
-    invariant every done in set {
+    // The search has climbed from every innermost holder of the items so far.
+    invariant @is_search(sets, set, found, seen, none) and every done in set {
       if not _rest.has(done) {
         every turn in @innermost[done] { seen.has(turn) }
       }
@@ -153,14 +153,12 @@ pub fn Holders.overlaps(self, sets: [Set<Size>], set: Set<Size>) -> List<Overlap
 
     spec before = seen
     for at, turn in @innermost[shared] {
-      invariant @is_search(sets, set, found, seen, none)
       invariant every other: Size {
         if before.has(other) { seen.has(other) }
       }
 
       invariant every done in 0..at { seen.has(@innermost[shared][done]) }
 
-      prove @innermost[shared].has(turn)
       @climb(edit found, edit seen, sets, set, shared, turn)
     }
   }
@@ -195,9 +193,6 @@ fn Holders.climb(
   while next is some(turn) and not seen.has(turn) {
     invariant @is_search(sets, set, found, seen, next) and (next == from or seen.has(from))
     invariant if next is some(at) { at < @ranks.size and sets[@ranks[at]].has(shared) }
-    invariant every other: Size {
-      if (old seen).has(other) { seen.has(other) }
-    }
 
     decreases (next else -1) + 1
 

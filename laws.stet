@@ -81,7 +81,6 @@ pub proof fn Hierarchy.kept_if_it_fits(
   }
 
   if @outcomes.get(set.name) is some(:kept(own)) {
-    @groups_never_cross(own, own)
     prove every group: GroupId { not @crosses(group, set.items) } by {
       @groups_never_cross(own, group)
     }
@@ -140,13 +139,10 @@ pub proof fn Hierarchy.pieces_are_fewest(
   }
 
   if @outcomes.get(sets[position].name) is some(:split(pieces, _)) {
-    prove @has_members_of(sets[position], @outcomes[sets[position].name])
-      and @is_cut_by_stronger(pieces, sets, position)
     prove every piece in pieces {
       any part in parts { @meets(piece, part) }
     } by {
       @groups_never_cross(piece, piece)
-      @owns_its_items(sets[position], piece)
     }
 
     prove every part in parts {

@@ -35,10 +35,6 @@ spec fn Hierarchy.meets(self, group: GroupId, items: [Item]) -> Bool {
 proof fn counts_both(xs: [Size], earlier: Size, later: Size, test: fn(Size) -> Bool) {
   require earlier < later < xs.size
   claim if test(xs[earlier]) and test(xs[later]) { xs.count(test) >= 2 }
-
-  count_join(xs[..later], xs[later..], test)
-  count_range(xs[..later], test)
-  count_range(xs[later..], test)
 }
 
 // A part with items in two pieces would cross the group that parted them.
@@ -68,7 +64,6 @@ proof fn Hierarchy.part_is_in_one_piece(
   if part.first_where(item => @is_beneath(item, pieces[earlier])) is some(a)
       and part.first_where(item => @is_beneath(item, pieces[later])) is some(b) {
     counts_both(pieces, earlier, later, piece => @is_beneath(b, piece))
-    prove part.has(b) and not @is_beneath(b, pieces[earlier])
     prove @are_parted(sets, position, a, b)
     prove every group: GroupId {
       if @crosses(group, sets[position].items) and @is_beneath(a, group) != @is_beneath(b, group) {

@@ -54,7 +54,6 @@ proof fn pieces_differ(forest: Forest, pieces: [Size]) {
       }
     }
   } by {
-    counts_both(pieces, earlier, later, piece => forest.holds(piece, item))
     prove forest.count_holding(pieces, item) <= 1
   }
 }
@@ -76,7 +75,6 @@ proof fn outcomes_have_groups<Item: Key + Copy + Owned>(
   claim every rank in 0..outcomes.size {
     has_groups(outcomes.value_at(rank), layout.forest.groups.size)
   } by {
-    prove is_reported(outcomes, sets, catalog, layout.placements, rank)
     if layout.placements[rank] is :split(pieces, _) { pieces_differ(layout.forest, pieces) }
   }
 }
@@ -89,10 +87,6 @@ proof fn outcomes_by_strength<Item: Key + Copy + Owned>(
 ) {
   require is_assembled(tree, sets, catalog, layout)
   claim tree.lists_strongest_first(sets)
-
-  prove every rank, position in catalog.ranking {
-    tree.outcomes.position(sets[position].name) == rank
-  }
 }
 
 proof fn each_group_has_a_label<Item: Key + Copy + Owned>(
@@ -108,7 +102,6 @@ proof fn each_group_has_a_label<Item: Key + Copy + Owned>(
 
   claim every group in tree.groups { group.names.size + group.piece_of.size > 0 }
 
-  owners_by_name(tree, sets, catalog, layout)
   prove every id, group in tree.groups {
     every rank, position in catalog.ranking {
       if placement.owns(layout.placements, rank, id) {
@@ -148,12 +141,9 @@ proof fn Hierarchy.placed_unless_set_aside(
   if @items.position(item) is some(number) and @forest.homes[number] is some(home) {
     spec group = @groups[home]
     spec name = if group.names.size > 0 { group.names[0] } else { group.piece_of[0] }
-    prove group.names.has(name) or group.piece_of.has(name)
     prove @owns(name, home) and @is_beneath(item, home)
     prove every set in sets {
       if set.name == name { set.items.has(item) }
-    } by {
-      @owns_its_items(set, home)
     }
   } else {
     prove every set in sets {

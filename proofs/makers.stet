@@ -106,10 +106,6 @@ proof fn one_more_owner(
   }
 
   claim are_first_owners(grown, placements)
-
-  prove every done in 0..rank {
-    every group: Size { owns(placements, done, group) == owns(earlier, done, group) }
-  }
 }
 
 // What's placed later has no bearing on why a set gave way.
@@ -128,10 +124,6 @@ proof fn stays_forced(
   require are_first_owners(makers, earlier) and makers.size == before.groups.size
   require is_forced(before, earlier, rank, set)
   claim is_forced(after, placements, rank, set)
-
-  prove every done in 0..=rank {
-    every group: Size { owns(placements, done, group) == owns(earlier, done, group) }
-  }
 
   prove every group in 0..before.groups.size {
     after.crosses(group, set) == before.crosses(group, set)
@@ -182,12 +174,6 @@ proof fn new_is_forced(
   }
 
   claim is_forced(after, placements, rank, set)
-
-  prove every done in 0..rank {
-    every group: Size {
-      owns(placements, done, group) == owns(placements[..rank], done, group)
-    }
-  }
 
   prove every group in 0..before.groups.size {
     after.crosses(group, set) == before.crosses(group, set)

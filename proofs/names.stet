@@ -181,8 +181,6 @@ proof fn first_by_name<Item: Key + Copy + Owned>(
   prove every other, at in catalog.ranking {
     if is_stronger(sets, at, catalog.ranking[first]) { other < first }
   }
-
-  prove is_stronger(sets, catalog.ranking[first], catalog.ranking[rank])
 }
 
 proof fn parted_by_name<Item: Key + Copy + Owned>(
@@ -199,16 +197,6 @@ proof fn parted_by_name<Item: Key + Copy + Owned>(
       and tree.items.position(b) is some(y)
       and placement.are_parted(tree.forest, placements, rank, catalog.members[rank], x, y) {
     tree.are_parted(sets, catalog.ranking[rank], a, b)
-  }
-
-  prove every stronger in 0..rank {
-    is_stronger(sets, catalog.ranking[stronger], catalog.ranking[rank]) and every group: GroupId {
-      if placement.owns(placements, stronger, group)
-          and tree.forest.crosses(group, catalog.members[rank])
-          and tree.is_beneath(a, group) != tree.is_beneath(b, group) {
-        tree.are_parted(sets, catalog.ranking[rank], a, b)
-      }
-    }
   }
 }
 

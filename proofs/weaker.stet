@@ -33,7 +33,6 @@ proof fn Hierarchy.parts_the_same(
     @are_parted(sets, ranking[rank], a, b)
   }
 
-  stronger_is_earlier(others, other_ranking, rank)
   spec items = sets[ranking[rank]].items
   prove items == others[other_ranking[rank]].items
   prove every earlier in 0..rank {
@@ -82,9 +81,6 @@ proof fn Hierarchy.outcome_by_rank(
 
   @kept_if_it_fits(sets, on_conflict, ranking[rank])
   stronger_is_earlier(sets, ranking, rank)
-  if @outcomes.get(set.name) is some(:split(_, conflict) | :set_aside(conflict)) {
-    prove @is_first_in_way(conflict.stronger, sets, ranking[rank])
-  }
 }
 
 proof fn Hierarchy.owns_each_item(self, set: NamedSet<Item>, item: Item) {
@@ -93,11 +89,6 @@ proof fn Hierarchy.owns_each_item(self, set: NamedSet<Item>, item: Item) {
     and outcome is not :set_aside(_)
   require set.items.has(item)
   claim any group: GroupId { @owns(set.name, group) and @is_beneath(item, group) }
-
-  if @outcomes.get(set.name) is some(:split(pieces, _)) {
-    count_range(pieces, piece => @is_beneath(item, piece))
-    prove every piece in pieces { @owns(set.name, piece) }
-  }
 }
 
 proof fn Hierarchy.cuts_the_same(
@@ -183,6 +174,7 @@ proof fn Hierarchy.next_agrees(
     @is_in_way(sets[ranking[earlier]].name, set.items)
       == other.is_in_way(others[other_ranking[earlier]].name, others[other_ranking[rank]].items)
   } by {
+    // What's in the way in either tree is in the way in the other.
     @has_same_obstacles(other, sets[ranking[earlier]].name, set.items)
     other.has_same_obstacles(self, sets[ranking[earlier]].name, set.items)
   }
