@@ -6,12 +6,14 @@
 
 ## Rules that must always hold
 1. The items beneath a kept set's group are exactly its members. The items beneath a split set's pieces are exactly its members too, each in one piece.
-2. A set is never split or set aside because of a lower-priority one, and a set that crosses no stronger one is kept whole.
+2. A set is never split or set aside because of a lower-priority one, and a set that crosses no stronger one is kept whole. A weaker set has no effect on how a stronger one is cut.
 3. Every conflict names one item in both sets and one that is in each alone. These are the sets as I passed them, even if one was split.
 4. The list of all conflicts has every pair of sets that cross, once, and no other pair.
 5. Each group is under the smallest group that contains it, and each item is at the deepest group that has it.
 6. Sets with the same members share one group.
-7. A set is split into as few pieces as the stronger sets allow.
+7. A set is split into as few pieces as the stronger sets allow, and one that crosses none of their groups or pieces is kept whole.
+8. A group's `names` and `piece_of` are exactly the sets whose outcomes name it, and every group has at least one.
+9. `unplaced` has exactly the items whose sets were all set aside.
 
 ## Other rules
 - An empty set gets no group, and conflicts with nothing. Its outcome is `:empty`.

@@ -59,19 +59,30 @@ Placing a set takes time in proportion to its size. If it crosses others, each o
 When few pairs cross, `all_conflicts` takes about as long as `arrange`, however many sets are nested or identical. It slows down as more do. At worst, the cost of each membership grows with the square root of the number of conflicts, and finding a conflict's three items can take a pass over all that the two sets share. When most sets cross each other, the answer itself grows with the square of their number.
 
 ## What's proved
+A set is *in the way* of a weaker one if its group, or one of its pieces, crosses that set.
+
 - The items beneath a kept set's group are exactly its members. So are those beneath a split set's pieces, each in one piece.
-- A set is only split or set aside, whichever you asked for, if it crosses a stronger set that's in the tree, whole or in pieces. So a lower-priority set is never the reason, and a set with members that crosses no stronger one is kept.
+- A set with members is kept whole exactly if no stronger set is in its way. Otherwise it's split or set aside, whichever you asked for, and its conflict is with the strongest set in its way.
+- Two items of a split set are in different pieces exactly if a stronger set's group or piece crosses the set and has just one of them. No cut into fewer pieces would fit with the stronger sets.
+- Adding, removing or changing weaker sets has no effect on whether a set is kept, which set it gives way to, or which items are in each of its pieces.
 - Every conflict names one item in both sets and one that's in each alone, by the sets as you gave them.
 - `all_conflicts` has each pair that crosses once, and no other.
 - A group's parent is the smallest group that contains it, an item is listed at the deepest group that has it, and no two groups have the same members. `roots`, `children`, `group_of` and the items that `members` returns agree with that.
-- `arrange` and `all_conflicts` always end, and only fail for a repeated name. Given enough memory they don't panic, and nor do `group_of` and `members`. Passing `members` an id that isn't one of the tree's does panic.
+- `outcomes` has your sets and no others. A group's `names` are the sets that were kept as it, and its `piece_of` are those that have it as a piece. All three list each set once, strongest first. Every group has members, and at least one such label.
+- `unplaced` has each item whose sets were all set aside, once, and no other.
+- `arrange` and `all_conflicts` always end, and fail exactly if a name is repeated. Given enough memory they don't panic, and nor do `group_of` and `members`.
 
-The claims are on `arrange`, `all_conflicts` and `members`, and in laws.stet. rules.stet defines their terms. The work on sets is proved for any items, since it's done on their numbers. Numbering them and turning them back is proved for Int, Text and a record, and the laws on the tree's shape for Int.
+The claims are on `Hierarchy`, `arrange`, `all_conflicts` and `members`, and in laws.stet. rules.stet defines their terms. The work on sets is proved for any items, since it's done on their numbers. Numbering them, turning them back and the laws are proved for Int, Text and a record. Other types of item run the same code, but it isn't proved again for them. The proofs assume that Stet's own lists, maps, sets and sorts work as they claim to.
+
+## What's checked at run time
+`members` panics if you pass it an id that's past the end of the tree's groups. It can't tell if an id came from another tree.
 
 ## What's only tested
-These are compared with a brute-force model, on generated sets and on every choice of three sets drawn from four items:
-- A split has the fewest pieces, and a set that crosses nothing in the tree is kept even if it crosses a split set.
-- An outcome's conflict is with the strongest set in the way.
-- The tree has no extra groups, nothing is listed twice, `names`, `piece_of` and `unplaced` are right, and stronger sets are listed first.
+These are compared with a plain model, on generated sets of up to 8 items and of up to 48, and on every choice of three sets drawn from four items:
+- Groups, roots and children are listed strongest first, and `all_conflicts` is ordered by its weaker set and then by its stronger one.
+- A group's `size` is right, and `roots`, `children`, `items` and `members` list nothing twice.
+- The outline has a line for each group, in its place, and a note for each set that wasn't kept.
 
-Generated sets also check that taking out lower-priority sets changes no other set's outcome. The outline is checked on examples, and test/large.stet runs about a million memberships in each of nine awkward shapes.
+Generated sets also check that taking out lower-priority sets leaves the others with the same group ids, and the same three items in their conflicts. The wording of the outline and of a conflict, and the name in a `DuplicateName`, are checked on examples.
+
+Nothing about speed or memory is proved, nor that `members` and `outline` end. test/large.stet runs about a million memberships in each of nine awkward shapes. In three of those few pairs cross, and it fails if `all_conflicts` takes much longer than `arrange`.
