@@ -137,6 +137,14 @@ test "an outline shows the tree, and then all that didn't go in whole" {
     """
 }
 
+test "a line break in a name or an item doesn't make up a group in the outline" {
+  tree = arrange([
+    set("guests: bo\nadmins", "eve"),
+    NamedSet<Text> { name: "staff", items: ["ann\n  owners: eve"] },
+  ])
+  expect tree.outline().lines() == [`guests: bo\u{a}admins: eve`, `staff: ann\u{a}  owners: eve`]
+}
+
 data Seat { row: Int, letter: Char }
 
 test "an item can be a record" {
