@@ -22,4 +22,5 @@
 - A piece is as strong as the set that it came from, so weaker sets give way to it. A weaker set that crosses a split set and nothing in the tree is kept whole.
 - A piece that has the same members as another set or piece shares its group.
 - Outcomes, groups, roots, children and a group's names are listed strongest first. The pieces of one set are in no particular order among themselves, but the same input always gives the same order.
+- In the outline, and in the text of a conflict or a `DuplicateName`, a line break or another control character in a name or an item is shown as an escape, such as `\u{a}`. The fields hold them as they were given.
 - Where several items could show a conflict, any may be named, and `arrange` and `all_conflicts` may name different ones. The same input always gives the same ones.

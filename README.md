@@ -83,6 +83,8 @@ These are compared with a plain model, on generated sets of up to 8 items and of
 - A group's `size` is right, and `roots`, `children`, `items` and `members` list nothing twice.
 - The outline has a line for each group, in its place, and a note for each set that wasn't kept.
 
+Generated names and items check that a line break or a control character in one can't start a new line in the outline, or in the text of a conflict or a `DuplicateName`.
+
 Generated sets also check that taking out lower-priority sets leaves the others with the same group ids, and the same three items in their conflicts. The wording of the outline and of a conflict, and the name in a `DuplicateName`, are checked on examples.
 
 Nothing about speed or memory is proved, nor that `members` and `outline` end. test/large.stet runs about a million memberships in each of nine awkward shapes. In three of those few pairs cross, and it fails if `all_conflicts` takes much longer than `arrange`.

@@ -12,8 +12,10 @@ pub data Conflict<Item: Owned> {
 
 Conflict<Item: Owned + Shown> is Shown {
   fn text(self) -> Text {
-    "{@weaker} crosses {@stronger}: {@in_both} is in both, "
-      + "{@only_in_weaker} only in {@weaker}, and {@only_in_stronger} only in {@stronger}"
+    printable(
+      "{@weaker} crosses {@stronger}: {@in_both} is in both, "
+        + "{@only_in_weaker} only in {@weaker}, and {@only_in_stronger} only in {@stronger}"
+    )
   }
 }
 

@@ -12,6 +12,7 @@ part proofs/labels
 part proofs/names
 part proofs/weaker
 
+import error
 import ./catalog { Catalog, are_all_used, is_numbering }
 import ./crossing { Crossing, are_all_crossings, cross, crossings }
 import ./forest { Forest, is_within, within_is_smaller }
@@ -28,7 +29,7 @@ pub type OnConflict = set_aside | split
 pub data DuplicateName { name: Text }
 
 DuplicateName is Shown {
-  fn text(self) -> Text { "more than one set is named {@name}" }
+  fn text(self) -> Text { "more than one set is named {printable(@name)}" }
 }
 
 // A position in a Hierarchy's `groups`. It means nothing in another Hierarchy.

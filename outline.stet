@@ -24,7 +24,7 @@ pub fn Hierarchy.outline<Item: Key + Copy + Owned + Shown>(self) -> Text {
       :kept(_) => {}
       :split(pieces, conflict) => text.add("! Split in {pieces.size} because {conflict}\n")
       :set_aside(conflict) => text.add("! Set aside because {conflict}\n")
-      :empty => text.add("! {name} is empty\n")
+      :empty => text.add("! {printable(name)} is empty\n")
     }
   }
 
@@ -33,7 +33,11 @@ pub fn Hierarchy.outline<Item: Key + Copy + Owned + Shown>(self) -> Text {
 }
 
 fn title<Item: Owned>(group: Group<Item>) -> Text {
-  (group.names + group.piece_of.map(name => "part of {name}")).join(" = ")
+  printable((group.names + group.piece_of.map(name => "part of {name}")).join(" = "))
 }
 
-fn listed<Item: Shown>(items: [Item]) -> Text { items.map(item => "{item}").join(", ") }
+fn listed<Item: Shown>(items: [Item]) -> Text { items.map(item => printable("{item}")).join(", ") }
+
+// Escapes line breaks and other control characters, which could let a name or an item pass for
+// another line. It never cuts the text short.
+fn printable(text: Str) -> Text { error.printable(text, Int.max_value()) }
