@@ -58,9 +58,15 @@ fn many_identical_sets() {
   check(hierarchy.all_conflicts(sets).is_empty(), "the copies' conflicts")
 }
 
-fn every_pair_crosses() {
+// A thousand sets of a thousand items, which all share just one.
+fn barely_crossing() -> List<NamedSet<Int>> {
   var sets = List.filled_by(1_000, at => range("tag {at}", 1_000 * at, 1_000 * at + 1_000))
   for edit set in sets { set.items.push(-1) }
+  sets
+}
+
+fn every_pair_crosses() {
+  sets = barely_crossing()
   check(kept_count(hierarchy.arrange(sets, :split)) == 1, "the one set that's kept")
   check(hierarchy.all_conflicts(sets).size == 1_000 * 999 / 2, "a conflict for each pair")
 }
@@ -98,6 +104,25 @@ fn a_chain_of_crossing_pairs() {
   check_few_conflicts(sets, 700)
 }
 
+fn time_to_list(sets: [NamedSet<Int>]) -> Duration {
+  start = Clock.monotonic()
+  check(hierarchy.all_conflicts(sets).size > 400_000, "the number of conflicts")
+  Clock.monotonic() - start
+}
+
+// Most pairs of these sets cross, and share most of their items. Listing them should take about as
+// long as if they shared just one. A pass over the shared items for each pair would be far over it.
+fn check_near_copies(sets: [NamedSet<Int>]) {
+  limit = time_to_list(barely_crossing()) * 5 + 1s
+  check(time_to_list(sets) < limit, "the time to list near copies")
+}
+
+fn copies_with_one_more() {
+  var sets = List.filled_by(1_000, at => range("copy {at}", 0, 1_000))
+  for at, edit set in sets { set.items.push(-1 - at) }
+  check_near_copies(sets)
+}
+
 fn timed<E>(name: Str, run: fn() fails E) {
   start = Clock.monotonic()
   run()
@@ -114,4 +139,5 @@ fn main() {
   timed("one set across a chain", () => one_set_across_a_chain())
   timed("one set across copies", () => one_set_across_copies())
   timed("a chain of crossing pairs", () => a_chain_of_crossing_pairs())
+  timed("copies with one more item each", () => copies_with_one_more())
 }
