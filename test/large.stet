@@ -1,6 +1,7 @@
 // Arranges about a million memberships in each of the shapes that could make the package slow.
 
 import hierarchy { Hierarchy, NamedSet }
+import random
 
 fn range(name: Str, from: Int, to: Int) -> NamedSet<Int> {
   NamedSet { name, items: List.filled_by(to - from, at => from + at) }
@@ -123,6 +124,32 @@ fn copies_with_one_more() {
   check_near_copies(sets)
 }
 
+// How a copy differs from the original. It drops some items, adds some of its own, and picks any of
+// a few optional ones. If it's a snapshot, the next copy is made from it.
+data Edits { dropped: Size = 0, added: Size = 0, optional: Size = 0, is_snapshot: Bool = false }
+
+fn drawn_copies(edits: Edits) {
+  var rng = random.new(1), sets = List<NamedSet<Int>>()
+  var original = List.filled_by(1_000, item => item), next_item = 1_000
+  for at in 0..1_000 {
+    var items = copy original
+    for _ in 0..edits.dropped { _ = items.remove(rng.below(items.size)) }
+    for _ in 0..edits.added {
+      items.push(next_item)
+      next_item += 1
+    }
+
+    if edits.is_snapshot { original = items }
+    for option in 0..edits.optional {
+      if rng.below(2) == 0 { items.push(-1 - option) }
+    }
+
+    sets.push(NamedSet { name: "copy {at}", items, priority: rng.below(3) })
+  }
+
+  check_near_copies(sets)
+}
+
 fn timed<E>(name: Str, run: fn() fails E) {
   start = Clock.monotonic()
   run()
@@ -140,4 +167,12 @@ fn main() {
   timed("one set across copies", () => one_set_across_copies())
   timed("a chain of crossing pairs", () => a_chain_of_crossing_pairs())
   timed("copies with one more item each", () => copies_with_one_more())
+  for edits in [
+    Edits { dropped: 1 },
+    Edits { optional: 20 },
+    Edits { dropped: 2, added: 2, optional: 4 },
+    Edits { dropped: 1, added: 1, is_snapshot: true },
+  ] {
+    timed("copies with {edits}", () => drawn_copies(edits))
+  }
 }
