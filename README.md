@@ -56,7 +56,7 @@ A `Conflict` has the names `stronger` and `weaker`, and the items `in_both`, `on
 ## Speed
 Placing a set takes time in proportion to its size. If it crosses others, each of its pieces also costs up to the tree's depth. A million memberships take about a second, and 300,000 small sets need some 350 MB.
 
-When few pairs cross, `all_conflicts` takes about as long as `arrange`, however many sets are nested or identical. It slows down as more do. At worst, the cost of each membership grows with the square root of the number of conflicts, and finding a conflict's three items can take a pass over all that the two sets share. When most sets cross each other, the answer itself grows with the square of their number.
+When few pairs cross, `all_conflicts` takes about as long as `arrange`, however many sets are nested or identical. It slows down as more do. At worst, the cost of each membership grows with the square root of the number of conflicts. So 300,000 sets of one item, inside 100 large sets that all cross, take about 4 s. When most sets cross each other, the answer itself grows with the square of their number. Finding a conflict's three items can take a pass over all that the two sets share, but seldom does for near copies: a thousand of those, with a thousand items each, take about 2 s.
 
 ## What's proved
 A set is *in the way* of a weaker one if its group, or one of its pieces, crosses that set.
@@ -87,4 +87,4 @@ Generated names and items check that a line break or a control character in one 
 
 Generated sets also check that taking out lower-priority sets leaves the others with the same group ids, and the same three items in their conflicts. The wording of the outline and of a conflict, and the name in a `DuplicateName`, are checked on examples.
 
-Nothing about speed or memory is proved, nor that `members` and `outline` end. test/large.stet runs about a million memberships in each of nine awkward shapes. In three of those few pairs cross, and it fails if `all_conflicts` takes much longer than `arrange`.
+Nothing about speed or memory is proved, nor that `members` and `outline` end. test/large.stet runs about a million memberships in each of 14 awkward shapes. In three of those few pairs cross, and it fails if `all_conflicts` takes much longer than `arrange`. Five are near copies, and it fails if they take much longer than sets that share one item.

@@ -1,6 +1,7 @@
 // Finds the sets that cross. Items are numbers here, and a set is known by its rank, which is its
 // position in a list that has the strongest first.
 
+import ./clues { Clues }
 import ./holders { Holders, Overlap }
 
 pub data Crossing {
@@ -63,7 +64,7 @@ fn crossing_at(sets: [Set<Size>], stronger: Size, weaker: Size, in_both: Size) -
   Crossing { stronger, weaker, in_both, only_in_stronger, only_in_weaker }
 }
 
-pub fn first_outside(set: Set<Size>, other: Set<Size>) -> Size? {
+fn first_outside(set: Set<Size>, other: Set<Size>) -> Size? {
   for item in set {
     if not other.has(item) { return item }
   }
@@ -112,12 +113,13 @@ pub fn crossings(sets: [Set<Size>], item_count: Size) -> List<Crossing> {
   proved require are_numbered(sets, item_count)
   claim are_all_crossings(result, sets)
 
-  var found = List<Crossing>(), holders = Holders.new(item_count)
+  var found = List<Crossing>(), holders = Holders.new(item_count), clues = Clues.new(sets.size)
   order = largest_first(sets)
   for turn, rank in order {
     invariant holders.ranks == order[..turn] and are_crossings_among(found, sets, holders.ranks)
+    invariant clues.by_rank.size == sets.size
 
-    added = crossings_with(holders, sets, rank)
+    added = crossings_with(holders, edit clues, sets, rank)
     proof one_more_set(found, added, sets, holders.ranks, rank)
     found.append(added)
     holders.add(sets, rank)
@@ -155,12 +157,17 @@ spec fn are_crossings_with(
     }
 }
 
-fn crossings_with(holders: Holders, sets: [Set<Size>], rank: Size) -> List<Crossing> {
+fn crossings_with(
+  holders: Holders,
+  edit clues: Clues,
+  sets: [Set<Size>],
+  rank: Size,
+) -> List<Crossing> {
   proved require holders.describes(sets) and are_numbered(sets, holders.innermost.size)
-  proved require rank < sets.size
-  claim are_crossings_with(result, sets, holders.ranks, rank)
+  proved require rank < sets.size and clues.by_rank.size == sets.size
+  claim are_crossings_with(result, sets, holders.ranks, rank) and clues.by_rank.size == sets.size
 
-  overlaps = holders.overlaps(sets, sets[rank])
+  overlaps = holders.overlaps(edit clues, sets, rank)
   var found = List<Crossing>()
   for at, overlap in overlaps {
     invariant every crossing in found {
@@ -173,22 +180,24 @@ fn crossings_with(holders: Holders, sets: [Set<Size>], rank: Size) -> List<Cross
       }
     }
 
-    if crossing_of(sets, rank, overlap) is some(crossing) { found.push(crossing) }
+    if crossing_of(edit clues, sets, rank, overlap) is some(crossing) { found.push(crossing) }
   }
 
   found
 }
 
 // Returns none if the set that overlaps this one is inside it.
-fn crossing_of(sets: [Set<Size>], rank: Size, overlap: Overlap) -> Crossing? {
+fn crossing_of(edit clues: Clues, sets: [Set<Size>], rank: Size, overlap: Overlap) -> Crossing? {
   proved require rank < sets.size and overlap.is_real(sets, sets[rank])
+  proved require clues.by_rank.size == sets.size
+  claim clues.by_rank.size == sets.size
   claim if result is some(found) {
     found.is_real(sets) and found.joins(rank, overlap.rank)
   } else {
     not cross(sets[rank], sets[overlap.rank])
   }
 
-  extra = try first_outside(sets[overlap.rank], sets[rank])
+  extra = try clues.find_outside(sets, overlap.rank, rank)
   is_weaker = overlap.rank < rank
   Crossing {
     stronger: min(rank, overlap.rank),

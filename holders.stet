@@ -11,10 +11,10 @@
 
 part proofs/reached
 
-import ./crossing { first_outside }
+import ./clues { Clues }
 
 // A set's turn is the number of sets that were added before it. `ranks` and `parents` are indexed
-// by turn, and `innermost` has a list of turns for each item.
+// by turn, and `innermost` has an ascending list of turns for each item.
 pub type Holders {
   pub readonly ranks: List<Size>,
   parents: List<Size?>,
@@ -109,7 +109,7 @@ fn replace_holder(edit innermost: [List<Size>], set: Set<Size>, parent: Size?, t
       }
     }
 
-    innermost[item].retain(other => other != parent)
+    if parent is some(outer) { innermost[item].retain(other => other != outer) }
     innermost[item].push(turn)
   }
 }
@@ -121,29 +121,63 @@ fn Holders.innermost_for_all(self, set: Set<Size>) -> Size? {
   }
 
   if set.is_empty() { return none }
-  @innermost[set.key_at(0)].first_where(turn => set.all(item => is_listed(@innermost[item], turn)))
+
+  var common = copy @innermost[set.key_at(0)]
+  for item in set {
+    invariant every done in set {
+      if not _rest.has(done) {
+        every turn in common { @innermost[done].has(turn) }
+      }
+    }
+
+    if common != @innermost[item] {
+      var at: Size = 0
+      common.retain(turn => skip_to(edit at, @innermost[item], turn))
+    }
+  }
+
+  common.first()
 }
 
-// An item's holders are listed in the order of their turns.
-fn is_listed(turns: [Size], turn: Size) -> Bool {
+// Moves `at` past this turn in an ascending list, and returns true if the list has it. So looking
+// for several turns in order takes just one pass.
+fn skip_to(edit at: Size, turns: [Size], turn: Size) -> Bool {
   claim if result { turns.has(turn) }
 
-  turns.get(turns.partition_point(other => other < turn)) == turn
+  while turns.get(at) is some(next) and next <= turn {
+    at += 1
+    if next == turn { return true }
+  }
+
+  false
 }
 
-// Returns each set that has some of this one's items, and not all of them.
-pub fn Holders.overlaps(self, sets: [Set<Size>], set: Set<Size>) -> List<Overlap> {
-  proved require @describes(sets) and every item in set { item < @innermost.size }
-  claim every found in result { found.is_real(sets, set) and @ranks.has(found.rank) }
+// Returns each set that has some of the items of the one at `new_rank`, and not all of them.
+pub fn Holders.overlaps(
+  self,
+  edit clues: Clues,
+  sets: [Set<Size>],
+  new_rank: Size,
+) -> List<Overlap> {
+  proved require new_rank < sets.size and clues.by_rank.size == sets.size
+  proved require @describes(sets) and every item in sets[new_rank] { item < @innermost.size }
+  claim clues.by_rank.size == sets.size
+  claim every found in result {
+    found.is_real(sets, sets[new_rank]) and @ranks.has(found.rank)
+  }
+
   claim result.all_distinct(found => found.rank)
   claim every rank in @ranks {
-    if has_part(sets[rank], set) {
+    if has_part(sets[rank], sets[new_rank]) {
       any found in result { found.rank == rank }
     }
   }
 
-  var found = List<Overlap>(), seen = Set<Size>()
+  set = sets[new_rank]
+  var found = List<Overlap>(), seen = Set<Size>(), previous: [Size] = []
   for shared in set {
+    invariant every turn in previous { seen.has(turn) }
+
     // The search has climbed from every innermost holder of the items so far.
     invariant @is_search(sets, set, found, seen, none) and every done in set {
       if not _rest.has(done) {
@@ -152,6 +186,7 @@ pub fn Holders.overlaps(self, sets: [Set<Size>], set: Set<Size>) -> List<Overlap
     }
 
     spec before = seen
+    var in_previous: Size = 0
     for at, turn in @innermost[shared] {
       invariant every other: Size {
         if before.has(other) { seen.has(other) }
@@ -159,8 +194,12 @@ pub fn Holders.overlaps(self, sets: [Set<Size>], set: Set<Size>) -> List<Overlap
 
       invariant every done in 0..at { seen.has(@innermost[shared][done]) }
 
-      @climb(edit found, edit seen, sets, set, shared, turn)
+      // In near copies, most holders are the previous item's too, and this is quicker than `seen`.
+      if skip_to(edit in_previous, previous, turn) { continue }
+      @climb(edit found, edit seen, edit clues, sets, new_rank, shared, turn)
     }
+
+    previous = @innermost[shared]
   }
 
   prove every turn, rank in @ranks {
@@ -177,14 +216,18 @@ fn Holders.climb(
   self,
   edit found: List<Overlap>,
   edit seen: Set<Size>,
+  edit clues: Clues,
   sets: [Set<Size>],
-  set: Set<Size>,
+  new_rank: Size,
   shared: Size,
   from: Size,
 ) {
+  proved require new_rank < sets.size and clues.by_rank.size == sets.size
+  spec set = sets[new_rank]
   proved require @describes(sets) and @is_search(sets, set, found, seen, none)
   proved require from < @ranks.size and set.has(shared) and sets[@ranks[from]].has(shared)
   claim @is_search(sets, set, found, seen, none) and seen.has(from)
+  claim clues.by_rank.size == sets.size
   claim every turn: Size {
     if (old seen).has(turn) { seen.has(turn) }
   }
@@ -199,7 +242,7 @@ fn Holders.climb(
     seen.add(turn)
 
     // If a set contains this one, so do all those above it.
-    lacked = first_outside(set, sets[@ranks[turn]]) else return
+    lacked = clues.find_outside(sets, new_rank, @ranks[turn]) else return
     found.push(Overlap { rank: @ranks[turn], shared, lacked })
     next = @parents[turn]
   }

@@ -15,7 +15,10 @@ test "a set goes under the innermost one that contains it, or starts a tree if i
   holders = holders_of(sets)
   expect holders.parents == [none, 0, 1, none]
   expect holders.innermost[..4] == [[2], [2, 3], [0, 3], [0]]
-  expect holders.overlaps(sets, Set<Size>.of([0, 2])).map(overlap => overlap.rank) == [2, 1, 3]
+
+  var clues = Clues.new(5)
+  overlaps = holders.overlaps(edit clues, sets + [Set<Size>.of([0, 2])], 4)
+  expect overlaps.map(overlap => overlap.rank) == [2, 1, 3]
 }
 
 // The speed of all_conflicts rests on this.
