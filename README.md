@@ -67,12 +67,12 @@ A set is *in the way* of a weaker one if its group, or one of its pieces, crosse
 - Adding, removing or changing weaker sets has no effect on whether a set is kept, which set it gives way to, or which items are in each of its pieces.
 - Every conflict names one item in both sets and one that's in each alone, by the sets as you gave them.
 - `all_conflicts` has each pair that crosses once, and no other.
-- A group's parent is the smallest group that contains it, an item is listed at the deepest group that has it, and no two groups have the same members. `roots`, `children`, `group_of` and the items that `members` returns agree with that.
+- A group's parent is the smallest group that contains it, an item is listed at the deepest group that has it, and no two groups have the same members. `roots`, `children` and the items that `members` returns agree with that. `group_of` gives the group that lists an item, or none if no group does.
 - `outcomes` has your sets and no others. A group's `names` are the sets that were kept as it, and its `piece_of` are those that have it as a piece. All three list each set once, strongest first. Every group has members, and at least one such label.
 - `unplaced` has each item whose sets were all set aside, once, and no other.
 - `arrange` and `all_conflicts` always end, and fail exactly if a name is repeated. Given enough memory they don't panic, and nor do `group_of` and `members`.
 
-The claims are on `Hierarchy`, `arrange`, `all_conflicts` and `members`, and in laws.stet. rules.stet defines their terms. The work on sets is proved for any items, since it's done on their numbers. Numbering them, turning them back and the laws are proved for Int, Text and a record. Other types of item run the same code, but it isn't proved again for them. The proofs assume that Stet's own lists, maps, sets and sorts work as they claim to.
+The claims are on `Hierarchy`, `arrange`, `all_conflicts`, `group_of` and `members`, and in laws.stet. rules.stet defines their terms. The work on sets is proved for any items, since it's done on their numbers. Numbering them, turning them back and the laws are proved for Int, Text and a record. Other types of item run the same code, but it isn't proved again for them. The proofs assume that Stet's own lists, maps, sets and sorts work as they claim to.
 
 ## What's checked at run time
 `members` panics if you pass it an id that's past the end of the tree's groups. It can't tell if an id came from another tree.

@@ -24,6 +24,7 @@ Conflict<Item: Owned + Shown> is Shown {
 pub fn all_conflicts<Item: Key + Copy + Owned>(sets: [NamedSet<Item>]) -> List<Conflict<Item>>
     fails DuplicateName {
   claim terminates
+  claim never panics
   claim succeeds == has_unique_names(sets)
   claim if succeeds { are_all_conflicts(result, sets) }
 

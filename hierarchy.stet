@@ -83,6 +83,7 @@ pub fn arrange<Item: Key + Copy + Owned>(
   on_conflict: OnConflict = :set_aside,
 ) -> Hierarchy<Item> fails DuplicateName {
   claim terminates
+  claim never panics
   claim succeeds == has_unique_names(sets)
   claim if succeeds { result.arranges(sets, on_conflict) }
   claim if succeeds { result.lists_strongest_first(sets) }
@@ -123,12 +124,20 @@ pub fn arrange<Item: Key + Copy + Owned>(
 }
 
 // Returns the deepest group that has this item, or none if no group has it.
-pub fn Hierarchy.group_of(self, item: Item) -> GroupId? { @forest.homes[try @items.position(item)] }
+pub fn Hierarchy.group_of(self, item: Item) -> GroupId? {
+  claim never panics
+  claim every id: GroupId {
+    (result == id) == (id < @groups.size and @groups[id].items.has(item))
+  }
+
+  @forest.homes[try @items.position(item)]
+}
 
 // Returns all the items beneath a group: its own, and then those of the groups below, level by
 // level.
 pub fn Hierarchy.members(self, group: GroupId) -> List<Item> {
   require group < @groups.size
+  claim never panics
   claim every item: Item { result.has(item) == @is_beneath(item, group) }
 
   var members = List<Item>(), queue: List<GroupId> = [group], at = 0
