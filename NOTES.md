@@ -3,6 +3,8 @@
 ## Open questions
 - **Does a set that was set aside still push out weaker sets?** We say no. A set gives way only to what is in the tree, so if A crosses B and B crosses C, then A and C are both kept. The pair B and C is still listed among all the conflicts.
 - **Which is the weaker of two sets with the same priority?** We say the one that was passed later.
+- **Should the outline quote names and items?** We say no, since it's for a person to read. So an item with a comma in it looks like two, and a name that starts with two spaces looks nested. Quotes would remove the doubt, and clutter every line.
+- **Is `all_conflicts` quick enough when many small sets lie inside many large ones that cross?** The spec gives no sizes, so we say yes. Each small set is compared with each of the large ones, and README.md has the times.
 
 ## Rules that must always hold
 1. The items beneath a kept set's group are exactly its members. The items beneath a split set's pieces are exactly its members too, each in one piece.

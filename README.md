@@ -72,10 +72,12 @@ A set is *in the way* of a weaker one if its group, or one of its pieces, crosse
 - `unplaced` has each item whose sets were all set aside, once, and no other.
 - `arrange` and `all_conflicts` always end, and fail exactly if a name is repeated. Given enough memory they don't panic, and nor do `group_of` and `members`.
 
-The claims are on `Hierarchy`, `arrange`, `all_conflicts`, `group_of` and `members`, and in laws.stet. rules.stet defines their terms. The work on sets is proved for any items, since it's done on their numbers. Numbering them, turning them back and the laws are proved for Int, Text and a record. Other types of item run the same code, but it isn't proved again for them. The proofs assume that Stet's own lists, maps, sets and sorts work as they claim to.
+The claims are on `Hierarchy`, `arrange`, `all_conflicts`, `group_of` and `members`, and in laws.stet. rules.stet defines their terms. The work on sets is proved for any items, since it's done on their numbers. Numbering them, turning them back and the laws are proved for Int, Text and a record. Other types of item run the same code. Your program's release proves some of the inner claims again for the types that it uses, but not the whole list above. The proofs assume that Stet's own lists, maps, sets and sorts work as they claim to.
 
 ## What's checked at run time
-`members` panics if you pass it an id that's past the end of the tree's groups. It can't tell if an id came from another tree.
+`members` panics if you pass it an id that's past the end of the tree's groups. It can't tell if an id came from another tree. Under `must only panic explicitly`, test `id < tree.groups.size` before you call it.
+
+The package's indexes keep their guards, so a program that says `must not panic` can't be released with it.
 
 ## What's only tested
 These are compared with a plain model, on generated sets of up to 8 items and of up to 48, and on every choice of three sets drawn from four items:
