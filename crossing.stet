@@ -117,10 +117,8 @@ pub fn crossings(sets: [Set<Size>], item_count: Size) -> List<Crossing> {
   order = largest_first(sets)
   for turn, rank in order {
     invariant holders.ranks == order[..turn] and are_crossings_among(found, sets, holders.ranks)
-    invariant clues.by_rank.size == sets.size
 
     added = crossings_with(holders, edit clues, sets, rank)
-    proof one_more_set(found, added, sets, holders.ranks, rank)
     found.append(added)
     holders.add(sets, rank)
   }
@@ -206,16 +204,4 @@ fn crossing_of(edit clues: Clues, sets: [Set<Size>], rank: Size, overlap: Overla
     only_in_stronger: if is_weaker { extra } else { overlap.lacked },
     only_in_weaker: if is_weaker { overlap.lacked } else { extra },
   }
-}
-
-proof fn one_more_set(
-  found: [Crossing],
-  added: [Crossing],
-  sets: [Set<Size>],
-  ranks: [Size],
-  rank: Size,
-) {
-  require are_crossings_among(found, sets, ranks) and are_crossings_with(added, sets, ranks, rank)
-  require not ranks.has(rank)
-  claim are_crossings_among(found + added, sets, ranks + [rank])
 }

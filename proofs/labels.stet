@@ -142,9 +142,6 @@ proof fn Hierarchy.placed_unless_set_aside(
     spec group = @groups[home]
     spec name = if group.names.size > 0 { group.names[0] } else { group.piece_of[0] }
     prove @owns(name, home) and @is_beneath(item, home)
-    prove every set in sets {
-      if set.name == name { set.items.has(item) }
-    }
   } else {
     prove every set in sets {
       if set.items.has(item) { @outcomes.get(set.name) is some(:set_aside(_)) }

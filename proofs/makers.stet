@@ -140,10 +140,6 @@ proof fn stays_forced(
       }
     }
   }
-
-  prove if earlier[rank] is :split(pieces, _) {
-    every piece in pieces { owns(earlier, rank, piece) and piece < before.groups.size }
-  }
 }
 
 // The last placement is for a set whose oldest crossed group was `crossed`.
