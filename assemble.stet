@@ -16,7 +16,7 @@ fn assemble<Item: Key + Copy + Owned>(
 
   claim is_assembled(result, sets, catalog, layout)
 
-  outcomes = outcomes_of(layout.placements, sets, catalog)
+  outcomes = outcomes_of(layout.forest, layout.placements, sets, catalog)
   var groups = groups_of(layout.forest, catalog.items)
   proof outcomes_have_groups(outcomes, sets, catalog, layout)
   add_labels(edit groups, outcomes)
@@ -136,6 +136,7 @@ fn add_labels<Item: Owned>(edit groups: [Group<Item>], outcomes: Map<Text, Outco
     name = outcomes.key_at(at)
     match outcomes.value_at(at) {
       :kept(group) => groups[group].names.push(name)
+      :mended(group, _, _) => groups[group].mended.push(name)
       :split(pieces, _) => label_pieces(edit groups, pieces, name)
       :set_aside(_) | :empty => {}
     }
@@ -165,6 +166,7 @@ fn label_pieces<Item: Owned>(edit groups: [Group<Item>], pieces: [GroupId], name
 }
 
 fn outcomes_of<Item: Key + Copy + Owned>(
+  forest: Forest,
   placements: [Placement],
   sets: [NamedSet<Item>],
   catalog: Catalog<Item>,
@@ -174,6 +176,7 @@ fn outcomes_of<Item: Key + Copy + Owned>(
   claim every rank in 0..sets.size { is_reported(result, sets, catalog, placements, rank) }
   claim is_in_rank_order(result, sets, catalog.ranking)
 
+  mended = forest.members_of(placements.filter_map(placement => placement.mended_group()))
   var outcomes = Map<Text, Outcome<Item>>()
   for rank, placement in placements {
     invariant is_in_rank_order(outcomes, sets, catalog.ranking[..rank])
@@ -184,6 +187,11 @@ fn outcomes_of<Item: Key + Copy + Owned>(
 
     outcomes[sets[catalog.ranking[rank]].name] = match placement {
       :kept(group) => :kept(group)
+      :mended(group, crossing) => :mended(
+        group,
+        correction_of(catalog.members[rank], mended[group], catalog.items),
+        describe(crossing, sets, catalog),
+      )
       :split(pieces, crossing) => :split(pieces, describe(crossing, sets, catalog))
       :set_aside(crossing) => :set_aside(describe(crossing, sets, catalog))
       :empty => :empty
@@ -191,4 +199,26 @@ fn outcomes_of<Item: Key + Copy + Owned>(
   }
 
   outcomes
+}
+
+fn correction_of<Item: Key + Copy + Owned>(
+  given: Set<Size>,
+  mended: Set<Size>,
+  items: Set<Item>,
+) -> Correction<Item> {
+  Correction { added: only_in(mended, given, items), dropped: only_in(given, mended, items) }
+}
+
+// Returns the items whose numbers are in `set` and not in `other`, in the order of `set`.
+fn only_in<Item: Key + Copy + Owned>(
+  set: Set<Size>,
+  other: Set<Size>,
+  items: Set<Item>,
+) -> List<Item> {
+  var found = List<Item>()
+  for number in set {
+    if not other.has(number) { found.push(items.key_at(number)) }
+  }
+
+  found
 }

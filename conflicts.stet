@@ -1,7 +1,7 @@
 part of hierarchy
 
 // Two sets that cross: they share an item, and each has one that the other lacks. No tree can hold
-// both. The items are about the sets as they were given, even if one of them was split.
+// both. The items are about the sets as they were given, even if one was mended or split.
 pub data Conflict<Item: Owned> {
   stronger: Text,
   weaker: Text,

@@ -300,6 +300,24 @@ pub fn Forest.graft_all(edit self, pieces: Pieces) -> List<Size> {
   groups.sorted()
 }
 
+// Returns the items beneath each of these groups. Each item climbs to the top of the tree, which
+// takes as many steps as all the groups have members.
+pub fn Forest.members_of(self, groups: [Size]) -> Map<Size, Set<Size>> {
+  var members = Map<Size, Set<Size>>()
+  if groups.is_empty() { return members }
+
+  for group in groups { members[group] = Set() }
+  for item, home in @homes {
+    var place = copy home
+    while place is some(group) {
+      if edit members.get(group) is some(found) { found.add(item) }
+      place = @groups[group].parent
+    }
+  }
+
+  members
+}
+
 // The group and the set share an item, and each has one that the other lacks.
 pub spec fn Forest.crosses(self, group: Int, set: Set<Size>) -> Bool {
   (any item: Size { @holds(group, item) and set.has(item) })

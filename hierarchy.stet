@@ -22,8 +22,8 @@ import ./placement { Layout, Placement, are_real, is_exact, is_forced, is_justif
 // item that's listed twice counts once.
 pub data NamedSet<Item: Owned> { name: Text, items: List<Item>, priority: Int = 0 }
 
-// What to do with a set that crosses a stronger one in the tree: leave it out, or cut it into the
-// fewest pieces that fit.
+// What to do with a set that crosses a stronger one in the tree, and isn't mended: leave it out, or
+// cut it into the fewest pieces that fit.
 pub type OnConflict = set_aside | split
 
 pub data DuplicateName { name: Text }
@@ -40,6 +40,8 @@ pub data Group<Item: Owned> {
   names: List<Text>,
   // The split sets that this group is a piece of, strongest first.
   piece_of: List<Text>,
+  // The sets that were mended into this group, strongest first.
+  mended: List<Text> = [],
   // The smallest group that contains this one, or none for a root.
   parent: GroupId?,
   children: List<GroupId>,
@@ -49,10 +51,14 @@ pub data Group<Item: Owned> {
   size: Size,
 }
 
+// The changes that make a set fit. The dropped items are in the set's own order.
+pub data Correction<Item: Owned> { added: List<Item>, dropped: List<Item> }
+
 // What became of a set. The conflict is with the strongest set that was in its way. An empty set
 // has no group, since every group contains it.
 pub type Outcome<Item: Owned> =
   | kept(GroupId)
+  | mended(GroupId, Correction<Item>, Conflict<Item>)
   | split(List<GroupId>, Conflict<Item>)
   | set_aside(Conflict<Item>)
   | empty
@@ -63,7 +69,7 @@ pub type Hierarchy<Item: Key + Copy + Owned> {
   pub readonly roots: List<GroupId>,
   // The outcome of every set, by its name, strongest first.
   pub readonly outcomes: Map<Text, Outcome<Item>>,
-  // The items that are only in sets that were set aside.
+  // The items that are in no group, since each set that had them was set aside or dropped them.
   pub readonly unplaced: List<Item>,
   // An item's position in `items` is its number in the forest.
   items: Set<Item>,
@@ -77,10 +83,12 @@ pub type Hierarchy<Item: Key + Copy + Owned> {
   }
 
 // Nests each set under the smallest one that contains it, and places each item at its deepest
-// group.
+// group. A set that doesn't fit is mended, if the fewest items to add or drop come to at most
+// `allowance` percent of its own.
 pub fn arrange<Item: Key + Copy + Owned>(
   sets: [NamedSet<Item>],
   on_conflict: OnConflict = :set_aside,
+  allowance: Int = 0,
 ) -> Hierarchy<Item> fails DuplicateName {
   claim terminates
   claim never panics
@@ -98,7 +106,7 @@ pub fn arrange<Item: Key + Copy + Owned>(
   }
 
   catalog = Catalog.new(sets)
-  layout = lay_out(catalog.members, catalog.items.size, on_conflict)
+  layout = lay_out(catalog.members, catalog.items.size, on_conflict, allowance)
   tree = assemble(sets, catalog, layout)
   prove every rank, position in catalog.ranking {
     tree.outcomes.get(sets[position].name) is some(outcome)

@@ -15,9 +15,26 @@ data Share { count: Size = 0, first: Int = Int.max_value() }
 // A piece that the set could become, and the set's items that it would keep.
 data Candidate { piece: Piece = Piece {}, kept: Share = Share {} }
 
+// Returns the set's mend, unless its changes are more than `allowance` percent of the set's size.
+pub fn mend_within(forest: Forest, set: Set<Size>, allowance: Int) -> Mend? {
+  proved require not set.is_empty() and every item in set { item < forest.homes.size }
+
+  if allowance <= 0 { return none }
+  mend = best_mend(forest, set)
+
+  // Any one item fits, so a mend always has fewer changes than the set has items.
+  if allowance >= 100 or mend.changes * 100 <= allowance * set.size { mend } else { none }
+}
+
+// Returns the group that has exactly the mended set's items, which is made if there's none yet.
+pub fn Mend.graft(self, edit forest: Forest) -> Size {
+  if @place is some(group) and @piece.size == forest.groups[group].size { return group }
+  forest.graft(@place, @piece)
+}
+
 // Of equally small mends, the smallest piece has the fewest additions. Any that still tie share no
 // item, so the one whose first kept item is lowest keeps the earliest item on which they differ.
-pub fn best_mend(forest: Forest, set: Set<Size>) -> Mend {
+fn best_mend(forest: Forest, set: Set<Size>) -> Mend {
   proved require not set.is_empty() and every item in set { item < forest.homes.size }
 
   found = candidates(forest, set)

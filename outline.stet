@@ -1,7 +1,7 @@
 part of hierarchy
 
 // Draws the tree for a person to read, with a line for each group and the items directly in it.
-// Then it says what was split, set aside or empty, so that nothing is left out silently.
+// Then it says what was mended, split, set aside or empty, so that nothing is changed silently.
 pub fn Hierarchy.outline<Item: Key + Copy + Owned + Shown>(self) -> Text {
   var text = ""
 
@@ -22,6 +22,8 @@ pub fn Hierarchy.outline<Item: Key + Copy + Owned + Shown>(self) -> Text {
   for name, outcome in @outcomes {
     match outcome {
       :kept(_) => {}
+      :mended(_, correction, conflict) =>
+        text.add("! Mended ({changes(correction)}) because {conflict}\n")
       :split(pieces, conflict) => text.add("! Split in {pieces.size} because {conflict}\n")
       :set_aside(conflict) => text.add("! Set aside because {conflict}\n")
       :empty => text.add("! {printable(name)} is empty\n")
@@ -33,7 +35,16 @@ pub fn Hierarchy.outline<Item: Key + Copy + Owned + Shown>(self) -> Text {
 }
 
 fn title<Item: Owned>(group: Group<Item>) -> Text {
-  printable((group.names + group.piece_of.map(name => "part of {name}")).join(" = "))
+  pieces = group.piece_of.map(name => "part of {name}")
+  mended = group.mended.map(name => "mended {name}")
+  printable((group.names + pieces + mended).join(" = "))
+}
+
+fn changes<Item: Owned + Shown>(correction: Correction<Item>) -> Text {
+  var halves = List<Text>()
+  if not correction.added.is_empty() { halves.push("added {listed(correction.added)}") }
+  if not correction.dropped.is_empty() { halves.push("dropped {listed(correction.dropped)}") }
+  halves.join("; ")
 }
 
 fn listed<Item: Shown>(items: [Item]) -> Text { items.map(item => printable("{item}")).join(", ") }

@@ -7,8 +7,18 @@ part proofs/makers
 import ./crossing { Crossing, are_numbered, cross, explain }
 import ./forest { Forest, Pieces }
 import ./hierarchy { OnConflict }
+import ./mend { mend_within }
 
-pub type Placement = kept(Size) | split(List<Size>, Crossing) | set_aside(Crossing) | empty
+pub type Placement =
+  | kept(Size)
+  | mended(Size, Crossing)
+  | split(List<Size>, Crossing)
+  | set_aside(Crossing)
+  | empty
+
+pub fn Placement.mended_group(self) -> Size? {
+  if self is :mended(group, _) { group } else { none }
+}
 
 // There's a placement for each set.
 pub data Layout { forest: Forest, placements: List<Placement> }
@@ -18,6 +28,7 @@ pub spec fn is_exact(forest: Forest, set: Set<Size>, placement: Placement) -> Bo
   match placement {
     :kept(group) => group < forest.groups.size
       and every item: Size { forest.holds(group, item) == set.has(item) }
+    :mended(group, _) => group < forest.groups.size
     :split(pieces, _) => (every piece in pieces { piece < forest.groups.size })
       and every item: Size { forest.count_holding(pieces, item) == Int(set.has(item)) }
     :set_aside(_) => true
@@ -116,7 +127,12 @@ pub spec fn is_forced(forest: Forest, placements: [Placement], rank: Int, set: S
     }
 }
 
-pub fn lay_out(sets: [Set<Size>], item_count: Size, on_conflict: OnConflict) -> Layout {
+pub fn lay_out(
+  sets: [Set<Size>],
+  item_count: Size,
+  on_conflict: OnConflict,
+  allowance: Int,
+) -> Layout {
   proved require are_numbered(sets, item_count)
   claim result.forest.homes.size == item_count and result.placements.size == sets.size
   claim every rank, set in sets { is_exact(result.forest, set, result.placements[rank]) }
@@ -154,9 +170,10 @@ pub fn lay_out(sets: [Set<Size>], item_count: Size, on_conflict: OnConflict) -> 
 
       proof crosses_maker(forest, crossed, sets[makers[crossed]], set)
       crossing = explain(sets, makers[crossed], rank)
-      placements.push(match on_conflict {
-        :set_aside => :set_aside(crossing)
-        :split => :split(forest.graft_all(pieces), crossing)
+      placements.push(match (mend_within(forest, set, allowance), on_conflict) {
+        (some(mend), _) => :mended(mend.graft(edit forest), crossing)
+        (none, :set_aside) => :set_aside(crossing)
+        (none, :split) => :split(forest.graft_all(pieces), crossing)
       })
 
       proof new_is_forced(before, forest, placements, makers, set, pieces, crossed)

@@ -154,6 +154,7 @@ pub spec fn Hierarchy.has_members_of(self, set: NamedSet<Item>, outcome: Outcome
   match outcome {
     :kept(group) => group < @groups.size
       and every item: Item { @is_beneath(item, group) == set.items.has(item) }
+    :mended(group, _, _) => group < @groups.size
     :split(pieces, _) => (every piece in pieces { piece < @groups.size }) and every item: Item {
       pieces.count(piece => @is_beneath(item, piece)) == Int(set.items.has(item))
     }
@@ -171,6 +172,7 @@ pub spec fn Hierarchy.gave_way_fairly(
   on_conflict: OnConflict,
 ) -> Bool {
   match outcome {
+    :mended(_, _, conflict) => @is_reason(conflict, sets, position)
     :split(_, conflict) => on_conflict is :split and @is_reason(conflict, sets, position)
     :set_aside(conflict) => on_conflict is :set_aside and @is_reason(conflict, sets, position)
     :kept(_) | :empty => true
@@ -198,7 +200,8 @@ pub spec fn Hierarchy.gave_way_least(
   match outcome {
     :split(pieces, conflict) => @is_first_in_way(conflict.stronger, sets, position)
       and @is_cut_by_stronger(pieces, sets, position)
-    :set_aside(conflict) => @is_first_in_way(conflict.stronger, sets, position)
+    :mended(_, _, conflict) | :set_aside(conflict) =>
+      @is_first_in_way(conflict.stronger, sets, position)
     :kept(_) | :empty => true
   }
 }

@@ -20,7 +20,7 @@ spec fn is_before<Item: Owned>(outcomes: Map<Text, Outcome<Item>>, name: Str, en
 // The outcome's groups exist, and none is listed twice.
 spec fn has_groups<Item: Owned>(outcome: Outcome<Item>, group_count: Int) -> Bool {
   match outcome {
-    :kept(group) => group < group_count
+    :kept(group) | :mended(group, _, _) => group < group_count
     :split(pieces, _) => pieces.all_distinct(piece => piece)
       and every piece in pieces { piece < group_count }
     :set_aside(_) | :empty => true

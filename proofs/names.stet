@@ -28,6 +28,9 @@ spec fn is_reported<Item: Key + Copy + Owned>(
   placement = placements.get(rank) else return false
   match placement {
     :kept(group) => outcome is :kept(same) and same == group
+    :mended(group, crossing) => outcome is :mended(same, _, conflict)
+      and same == group
+      and is_described(conflict, crossing, sets, catalog)
     :split(pieces, crossing) => outcome is :split(same, conflict)
       and same == pieces
       and is_described(conflict, crossing, sets, catalog)

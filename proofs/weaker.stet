@@ -67,7 +67,9 @@ proof fn Hierarchy.outcome_by_rank(
     some(:kept(_) | :empty) => every earlier in 0..rank {
       not @is_in_way(sets[ranking[earlier]].name, set.items)
     }
-    some(:split(_, conflict) | :set_aside(conflict)) => any first in 0..rank {
+    some(
+      :mended(_, _, conflict) | :split(_, conflict) | :set_aside(conflict)
+    ) => any first in 0..rank {
       sets[ranking[first]].name == conflict.stronger
         and @is_in_way(sets[ranking[first]].name, set.items)
         and every earlier in 0..first { not @is_in_way(sets[ranking[earlier]].name, set.items) }

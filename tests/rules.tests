@@ -27,6 +27,11 @@ test "all_conflicts has exactly the pairs that cross" (drawn: List<Drawn>) {
 fn fate_of(tree: Hierarchy<Int>, name: Str) -> Fate {
   match tree.outcomes[name] {
     :kept(group) => Fate { name, groups: [bits_of(tree, group)], rival: none }
+    :mended(group, _, conflict) => Fate {
+      name,
+      groups: [bits_of(tree, group)],
+      rival: conflict.stronger,
+    }
     :split(pieces, conflict) => {
       groups = pieces.map(piece => bits_of(tree, piece)).sorted()
       Fate { name, groups, rival: conflict.stronger }
