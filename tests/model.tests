@@ -1,4 +1,5 @@
-// A slow, plain version of the rules, written from SPEC.md. It calls none of the package's code.
+// A slow, plain version of the rules, written from SPEC.md and NOTES.md. It calls none of the
+// package's code.
 
 import hierarchy { NamedSet }
 
@@ -32,6 +33,9 @@ pub fn named_runs(runs: [Run]) -> List<NamedSet<Int>> {
 
   sets
 }
+
+// Any Int is an allowance, but these are the ones that differ.
+pub type Percent = Int where 0 <= it <= 100
 
 pub fn contains(outer: [Int], inner: [Int]) -> Bool { inner.all(item => outer.has(item)) }
 
@@ -79,20 +83,77 @@ pub fn is_subset(inner: Bits, outer: Bits) -> Bool { inner & outer == inner }
 fn fits_with(a: Bits, b: Bits) -> Bool { a & b == 0 or is_subset(a, b) or is_subset(b, a) }
 
 // `groups` is in order, and `rival` is the strongest set that had a group in the way.
-pub data Fate { name: Text, groups: List<Bits>, rival: Text? }
+pub data Fate { name: Text, groups: List<Bits>, rival: Text?, is_mended: Bool = false }
 
 // Returns what becomes of each set, strongest first.
-pub fn fates(sets: [NamedSet<Int>], may_split: Bool) -> List<Fate> {
+pub fn fates(sets: [NamedSet<Int>], may_split: Bool, allowance: Int) -> List<Fate> {
   var fates = List<Fate>()
+  reading = Set.of(strongest_first(sets).flat_map(set => set.items)).keys()
   for set in strongest_first(sets) {
     members = bits(set.items)
     rival = fates.first_where(fate => fate.groups.any(group => not fits_with(group, members)))
+    if rival is not none and allowance > 0 {
+      mend = best_mend(members, fates, reading)
+      if size_of(mend ^ members) * 100 <= i128(allowance) * size_of(members) {
+        mended = Fate { name: set.name, groups: [mend], rival: rival?.name, is_mended: true }
+        fates.push(mended)
+        continue
+      }
+    }
+
     groups = if rival is none or may_split { largest_parts(members, fates) } else { [] }
     fate = Fate { name: set.name, groups, rival: rival?.name }
     fates.push(fate)
   }
 
   fates
+}
+
+fn size_of(set: Bits) -> Int { u64(set).count_ones() }
+
+// Tries the sets that fit. `reading` has every item, in the order that settles a tie.
+fn best_mend(members: Bits, stronger: [Fate], reading: [Int]) -> Bits {
+  groups = stronger.flat_map(fate => fate.groups)
+  tried = if bits(reading) < 1 << 8 {
+    List.filled_by(1 << 8, set => set)
+  } else {
+    likely_mends(members, groups)
+  }
+
+  var best = 0
+  for mend in tried {
+    if groups.all(group => fits_with(group, mend)) and is_better(mend, best, members, reading) {
+      best = mend
+    }
+  }
+
+  best
+}
+
+fn is_better(a: Bits, b: Bits, members: Bits, reading: [Int]) -> Bool {
+  cost_of_a = (size_of(a ^ members), size_of(a & ~members))
+  cost_of_b = (size_of(b ^ members), size_of(b & ~members))
+  if cost_of_a != cost_of_b { return cost_of_a < cost_of_b }
+
+  earliest = reading.first_where(item => is_subset(1 << item, (a ^ b) & members)) else return false
+  is_subset(1 << earliest, a)
+}
+
+// For too many sets to try them all. A mend is inside some group, or inside none. There it has to
+// take or leave the whole of each largest group that's inside that one.
+fn likely_mends(members: Bits, groups: [Bits]) -> List<Bits> {
+  everything = (1 << wide_item_count) - 1
+  ([everything] + groups).map(outer => {
+    inside = groups.filter(group => group != outer and is_subset(group, outer))
+    var mend = members & outer
+    for group in inside {
+      if inside.any(larger => larger != group and is_subset(group, larger)) { continue }
+      is_cheaper_to_add = size_of(group & ~members) < size_of(group & members)
+      mend = if is_cheaper_to_add { mend | group } else { mend & ~group }
+    }
+
+    mend
+  })
 }
 
 // Tries every part of a set, and returns those that fit and aren't inside another that does.

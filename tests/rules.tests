@@ -1,7 +1,7 @@
 // Checks the rules in NOTES.md on generated sets.
 
 import hierarchy { Conflict, Hierarchy, NamedSet, OnConflict, Outcome }
-import ./model { Bits, Drawn, Fate, Priority, Run }
+import ./model { Bits, Drawn, Fate, Percent, Priority, Run }
 
 fn expect_real(conflict: Conflict<Int>, sets: [NamedSet<Int>]) {
   stronger = model.set_named(sets, conflict.stronger)
@@ -31,6 +31,7 @@ fn fate_of(tree: Hierarchy<Int>, name: Str) -> Fate {
       name,
       groups: [bits_of(tree, group)],
       rival: conflict.stronger,
+      is_mended: true,
     }
     :split(pieces, conflict) => {
       groups = pieces.map(piece => bits_of(tree, piece)).sorted()
@@ -43,13 +44,25 @@ fn fate_of(tree: Hierarchy<Int>, name: Str) -> Fate {
 
 fn bits_of(tree: Hierarchy<Int>, group: Size) -> Bits { model.bits(tree.members(group)) }
 
-fn expect_outcomes(tree: Hierarchy<Int>, sets: [NamedSet<Int>], on_conflict: OnConflict) {
-  fates = model.fates(sets, on_conflict is :split)
+fn expect_outcomes(
+  tree: Hierarchy<Int>,
+  sets: [NamedSet<Int>],
+  on_conflict: OnConflict,
+  allowance: Int,
+) {
+  fates = model.fates(sets, on_conflict is :split, allowance)
   expect tree.outcomes.keys().map(name => fate_of(tree, name)) == fates
   for name, outcome in tree.outcomes {
-    if outcome is :split(_, conflict) | :set_aside(conflict) {
+    if outcome is :mended(_, _, conflict) | :split(_, conflict) | :set_aside(conflict) {
       expect conflict.weaker == name
       expect_real(conflict, sets)
+    }
+
+    if outcome is :mended(group, correction, _) {
+      given = Set.of(model.set_named(sets, name).items).keys()
+      members = tree.members(group)
+      expect correction.dropped == given.filter(item => not members.has(item))
+      expect correction.added.sorted() == members.filter(item => not given.has(item)).sorted()
     }
   }
 
@@ -67,7 +80,9 @@ fn expect_outcomes(tree: Hierarchy<Int>, sets: [NamedSet<Int>], on_conflict: OnC
   for id, group in tree.groups {
     owners = fates.filter(fate => fate.groups.has(bits_of(tree, id)))
     expect group.names == owners.filter(fate => fate.rival is none).map(fate => fate.name)
-    expect group.piece_of == owners.filter(fate => fate.rival is not none).map(fate => fate.name)
+    expect group.piece_of
+      == owners.filter(fate => fate.rival is not none and not fate.is_mended).map(fate => fate.name)
+    expect group.mended == owners.filter(fate => fate.is_mended).map(fate => fate.name)
   }
 }
 
@@ -96,7 +111,9 @@ fn expect_shape(tree: Hierarchy<Int>, sets: [NamedSet<Int>], item_count: Int) {
 // A group's line, and then those of its children.
 fn lines_of(tree: Hierarchy<Int>, id: Size, indent: Str) -> List<Text> {
   group = tree.groups[id]
-  labels = group.names + group.piece_of.map(name => "part of {name}")
+  labels = group.names
+    + group.piece_of.map(name => "part of {name}")
+    + group.mended.map(name => "mended {name}")
   items = if group.items.is_empty() {
     ""
   } else {
@@ -122,9 +139,14 @@ fn expect_outline(tree: Hierarchy<Int>) {
   }
 }
 
-fn expect_rules(sets: [NamedSet<Int>], on_conflict: OnConflict, item_count: Int = 8) {
-  tree = hierarchy.arrange(sets, on_conflict)
-  expect_outcomes(tree, sets, on_conflict)
+fn expect_rules(
+  sets: [NamedSet<Int>],
+  on_conflict: OnConflict,
+  item_count: Int = 8,
+  allowance: Int = 0,
+) {
+  tree = hierarchy.arrange(sets, on_conflict, allowance)
+  expect_outcomes(tree, sets, on_conflict, allowance)
   expect_shape(tree, sets, item_count)
   expect_outline(tree)
 }
@@ -139,7 +161,23 @@ test "so are larger sets, of 48 items" (runs: List<Run>, on_conflict: OnConflict
   expect_conflicts(sets)
 }
 
+test "generated sets are mended as the model says" (
+  drawn: List<Drawn>,
+  on_conflict: OnConflict,
+  percent: Percent,
+  any_number: Int,
+) {
+  for allowance in [percent, any_number] {
+    expect_rules(model.named(drawn), on_conflict, allowance: allowance)
+  }
+}
+
+test "so are sets of 48 items" (runs: List<Run>, on_conflict: OnConflict, allowance: Percent) {
+  expect_rules(model.named_runs(runs), on_conflict, model.wide_item_count, allowance)
+}
+
 test "so is every choice of three sets of four items" {
+  allowance = each(0, 34, 50)
   subsets = List.filled_by(16, bits => Drawn {
     items: List<model.Item>.filled_by(4, item => item).filter(item => (bits >> item) & 1 == 1),
     priority: 0,
@@ -148,7 +186,10 @@ test "so is every choice of three sets of four items" {
   for a in subsets {
     for b in subsets {
       for c in subsets {
-        for on_conflict in OnConflict.all { expect_rules(model.named([a, b, c]), on_conflict) }
+        for on_conflict in OnConflict.all {
+          expect_rules(model.named([a, b, c]), on_conflict, allowance: allowance)
+        }
+
         expect_conflicts(model.named([a, b, c]))
       }
     }
@@ -159,13 +200,69 @@ test "taking out lower-priority sets changes nothing for the rest" (
   drawn: List<Drawn>,
   lowest: Priority,
   on_conflict: OnConflict,
+  percent: Percent,
 ) {
   sets = model.named(drawn)
   stronger = sets.filter(set => set.priority >= lowest)
-  with_all = hierarchy.arrange(sets, on_conflict)
-  alone = hierarchy.arrange(stronger, on_conflict)
-  for set in stronger {
-    expect with_all.outcomes[set.name] == alone.outcomes[set.name]
-    expect fate_of(with_all, set.name) == fate_of(alone, set.name)
+  for allowance in [0, percent] {
+    with_all = hierarchy.arrange(sets, on_conflict, allowance)
+    alone = hierarchy.arrange(stronger, on_conflict, allowance)
+    for set in stronger {
+      expect with_all.outcomes[set.name] == alone.outcomes[set.name]
+      expect fate_of(with_all, set.name) == fate_of(alone, set.name)
+    }
   }
+}
+
+// Adds a copy of each set, with its items reversed, after all the others.
+fn expect_copies_alike(sets: [NamedSet<Int>], on_conflict: OnConflict, allowance: Int) {
+  copies = sets.map(set => NamedSet<Int> {
+    name: "copy of {set.name}",
+    items: set.items.reversed(),
+    priority: -2,
+  })
+
+  tree = hierarchy.arrange(sets + copies, on_conflict, allowance)
+  for set in sets {
+    expect Fate { ..fate_of(tree, "copy of {set.name}"), name: set.name } == fate_of(tree, set.name)
+  }
+}
+
+test "sets with the same members fare alike" (
+  drawn: List<Drawn>,
+  runs: List<Run>,
+  on_conflict: OnConflict,
+  allowance: Percent,
+) {
+  expect_copies_alike(model.named(drawn), on_conflict, allowance)
+  expect_copies_alike(model.named_runs(runs), on_conflict, allowance)
+}
+
+fn expect_corrections_hold(sets: [NamedSet<Int>], on_conflict: OnConflict, allowance: Int) {
+  before = hierarchy.arrange(sets, on_conflict, allowance)
+  var corrected = copy sets
+  for edit set in corrected {
+    if before.outcomes[set.name] is :mended(_, correction, _) {
+      set.items = correction.added + set.items.filter(item => not correction.dropped.has(item))
+    }
+  }
+
+  after = hierarchy.arrange(corrected, on_conflict, allowance)
+  expect after.groups.size == before.groups.size
+  for set in sets {
+    fate = fate_of(before, set.name)
+    expect fate_of(after, set.name).groups == fate.groups
+    expect (after.outcomes[set.name] is :kept(_))
+      == (before.outcomes[set.name] is :kept(_) | :mended(_, _, _))
+  }
+}
+
+test "after the reported corrections, the groups are the same and the corrected sets are kept" (
+  drawn: List<Drawn>,
+  runs: List<Run>,
+  on_conflict: OnConflict,
+  allowance: Percent,
+) {
+  expect_corrections_hold(model.named(drawn), on_conflict, allowance)
+  expect_corrections_hold(model.named_runs(runs), on_conflict, allowance)
 }

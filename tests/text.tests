@@ -23,6 +23,17 @@ test "an outline has one line for each group and note, whatever the names and it
   for line in outline.split('\n') { expect is_one_line(line) }
 }
 
+test "so it does if a set is mended" (name: Text, item: Text) {
+  var sets = sets_with(name, item)
+  sets[0].items.push("4{item}")
+  sets[1].items = ["1", "2", "3", "5", "6"].map(number => "{number}{item}")
+  sets.insert(1, NamedSet { name: "d{name}", items: ["6{item}", "7{item}"] })
+
+  outline = hierarchy.arrange(sets, allowance: 40).outline()
+  expect outline.count("\n") == 5 and outline.contains("\n! Mended (added 4")
+  for line in outline.split('\n') { expect is_one_line(line) }
+}
+
 test "a conflict and a repeated name are each described in one line" (name: Text, item: Text) {
   expect is_one_line("{hierarchy.all_conflicts(sets_with(name, item))[0]}")
   expect is_one_line("{DuplicateName { name }}")
