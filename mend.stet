@@ -12,8 +12,11 @@ pub data Mend { place: Size?, piece: Piece, changes: Int }
 // Some of a set's items: how many there are, and the lowest number among them.
 data Share { count: Size = 0, first: Int = Int.max_value() }
 
-// A piece that the set could become, and the set's items that it would keep.
-data Candidate { piece: Piece = Piece {}, kept: Share = Share {} }
+// What a set has at one place. `held` is all of it that's beneath the place. The best piece there
+// has `size` items, and keeps `kept`.
+data Tally { held: Share = Share {}, kept: Share = Share {}, size: Size = 0 }
+
+type Tallies = Map<Size?, Tally>
 
 // Returns the set's mend, unless its changes are more than `allowance` percent of the set's size.
 pub fn mend_within(forest: Forest, set: Set<Size>, allowance: Int) -> Mend? {
@@ -37,48 +40,29 @@ pub fn Mend.graft(self, edit forest: Forest) -> Size {
 fn best_mend(forest: Forest, set: Set<Size>) -> Mend {
   proved require not set.is_empty() and every item in set { item < forest.homes.size }
 
-  found = candidates(forest, set)
-  var best = 0
-  for at in 1..found.size {
-    if found.value_at(at).order(set) < found.value_at(best).order(set) { best = at }
-  }
-
-  chosen = found.value_at(best)
-  Mend { place: found.key_at(best), piece: chosen.piece, changes: chosen.changes(set) }
-}
-
-fn Candidate.changes(self, set: Set<Size>) -> Int {
-  (@piece.size - @kept.count) + (set.size - @kept.count)
-}
-
-fn Candidate.order(self, set: Set<Size>) -> (Int, Int, Int) {
-  (@changes(set), @piece.size, @kept.first)
-}
-
-// Returns the best piece under each place, leaving out those that would be empty.
-fn candidates(forest: Forest, set: Set<Size>) -> Map<Size?, Candidate> {
-  var found = Map<Size?, Candidate>()
-  for item in set {
-    edit candidate = found.get_or_insert(forest.homes[item], Candidate {})
-    candidate.piece.items.push(item)
-    candidate.piece.size += 1
-    candidate.kept.join(Share { count: 1, first: item })
-  }
-
   groups = reached(forest, set)
-  shares = shares_of(forest, set, groups)
-  for group in groups {
-    node = forest.groups[group]
-    if 2 * shares[group].count > node.size {
-      edit candidate = found.get_or_insert(node.parent, Candidate {})
-      candidate.piece.groups.push(group)
-      candidate.piece.size += node.size
-      candidate.kept.join(shares[group])
-    }
+  tallies = tally_up(forest, set, groups)
+  var best = 0
+  for at in 1..tallies.size {
+    if tallies.value_at(at).order(set) < tallies.value_at(best).order(set) { best = at }
   }
 
-  found
+  place = tallies.key_at(best)
+  piece = Piece {
+    items: set.keys().filter(item => forest.homes[item] == place),
+    groups: groups.filter(group => {
+      node = forest.groups[group]
+      node.parent == place and tallies[group].held.is_most_of(node.size)
+    }),
+    size: tallies.value_at(best).size,
+  }
+
+  Mend { place, piece, changes: tallies.value_at(best).changes(set) }
 }
+
+fn Tally.changes(self, set: Set<Size>) -> Int { (@size - @kept.count) + (set.size - @kept.count) }
+
+fn Tally.order(self, set: Set<Size>) -> (Int, Int, Int) { (@changes(set), @size, @kept.first) }
 
 // Returns the groups that have one of the set's items, smallest first. It leaves out those that are
 // too large for the set to have more than half, so a small set never climbs a deep tree.
@@ -96,21 +80,32 @@ fn reached(forest: Forest, set: Set<Size>) -> List<Size> {
   groups
 }
 
-// Returns how much of the set is beneath each of the groups that it reaches. A parent is larger
-// than its children, so each share is complete before it's passed up.
-fn shares_of(forest: Forest, set: Set<Size>, groups: [Size]) -> Map<Size?, Share> {
-  var shares = Map<Size?, Share>()
+// A parent is larger than its children, so each group's tally is complete before it's passed up.
+fn tally_up(forest: Forest, set: Set<Size>, groups: [Size]) -> Tallies {
+  var tallies = Tallies()
   for item in set {
-    shares.get_or_insert(forest.homes[item], Share {}).join(Share { count: 1, first: item })
+    tallies.get_or_insert(forest.homes[item], Tally {}).add(Share { count: 1, first: item }, 1)
   }
 
   for group in groups {
-    share = shares[group]
-    shares.get_or_insert(forest.groups[group].parent, Share {}).join(share)
+    node = forest.groups[group]
+    held = tallies[group].held
+    tallies.get_or_insert(node.parent, Tally {}).add(held, node.size)
   }
 
-  shares
+  tallies
 }
+
+// Counts an item or a group that's directly under the place, and has `size` items in all.
+fn Tally.add(edit self, held: Share, size: Size) {
+  @held.join(held)
+  if held.is_most_of(size) {
+    @kept.join(held)
+    @size += size
+  }
+}
+
+fn Share.is_most_of(self, size: Size) -> Bool { 2 * @count > size }
 
 fn Share.join(edit self, other: Share) {
   @count += other.count
