@@ -176,7 +176,11 @@ fn outcomes_of<Item: Key + Copy + Owned>(
   claim every rank in 0..sets.size { is_reported(result, sets, catalog, placements, rank) }
   claim is_in_rank_order(result, sets, catalog.ranking)
 
-  mended = forest.members_of(placements.filter_map(placement => placement.mended_group()))
+  // Only a correction needs these.
+  is_any_mended = placements.any(placement => placement is :mended(_, _))
+  members: List<List<Size>> = if is_any_mended { forest.members() } else { [] }
+  var marks = List.filled(catalog.items.size, false)
+
   var outcomes = Map<Text, Outcome<Item>>()
   for rank, placement in placements {
     invariant is_in_rank_order(outcomes, sets, catalog.ranking[..rank])
@@ -189,7 +193,7 @@ fn outcomes_of<Item: Key + Copy + Owned>(
       :kept(group) => :kept(group)
       :mended(group, crossing) => :mended(
         group,
-        correction_of(catalog.members[rank], mended[group], catalog.items),
+        correction_of(catalog.members[rank].keys(), members[group], catalog.items, edit marks),
         describe(crossing, sets, catalog),
       )
       :split(pieces, crossing) => :split(pieces, describe(crossing, sets, catalog))
@@ -201,24 +205,22 @@ fn outcomes_of<Item: Key + Copy + Owned>(
   outcomes
 }
 
+// `marks` has a false for each item, before and after.
 fn correction_of<Item: Key + Copy + Owned>(
-  given: Set<Size>,
-  mended: Set<Size>,
+  given: [Size],
+  mended: [Size],
   items: Set<Item>,
+  edit marks: [Bool],
 ) -> Correction<Item> {
-  Correction { added: only_in(mended, given, items), dropped: only_in(given, mended, items) }
+  added = only_in(mended, given, edit marks).map(number => copy items.key_at(number))
+  dropped = only_in(given, mended, edit marks).map(number => copy items.key_at(number))
+  Correction { added, dropped }
 }
 
-// Returns the items whose numbers are in `set` and not in `other`, in the order of `set`.
-fn only_in<Item: Key + Copy + Owned>(
-  set: Set<Size>,
-  other: Set<Size>,
-  items: Set<Item>,
-) -> List<Item> {
-  var found = List<Item>()
-  for number in set {
-    if not other.has(number) { found.push(items.key_at(number)) }
-  }
-
+// Returns the numbers that aren't among `others`, in order. Marks are much quicker here than a Set.
+fn only_in(numbers: [Size], others: [Size], edit marks: [Bool]) -> List<Size> {
+  for number in others { marks[number] = true }
+  found = numbers.filter(number => not marks[number])
+  for number in others { marks[number] = false }
   found
 }

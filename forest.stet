@@ -300,17 +300,14 @@ pub fn Forest.graft_all(edit self, pieces: Pieces) -> List<Size> {
   groups.sorted()
 }
 
-// Returns the items beneath each of these groups. Each item climbs to the top of the tree, which
-// takes as many steps as all the groups have members.
-pub fn Forest.members_of(self, groups: [Size]) -> Map<Size, Set<Size>> {
-  var members = Map<Size, Set<Size>>()
-  if groups.is_empty() { return members }
-
-  for group in groups { members[group] = Set() }
+// Returns the items beneath each group. Each item climbs to the top of the tree, which takes as
+// many steps as the groups have members.
+pub fn Forest.members(self) -> List<List<Size>> {
+  var members = List.filled(@groups.size, List<Size>())
   for item, home in @homes {
     var place = copy home
     while place is some(group) {
-      if edit members.get(group) is some(found) { found.add(item) }
+      members[group].push(item)
       place = @groups[group].parent
     }
   }

@@ -16,10 +16,6 @@ pub type Placement =
   | set_aside(Crossing)
   | empty
 
-pub fn Placement.mended_group(self) -> Size? {
-  if self is :mended(group, _) { group } else { none }
-}
-
 // There's a placement for each set.
 pub data Layout { forest: Forest, placements: List<Placement> }
 
