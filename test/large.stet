@@ -150,6 +150,72 @@ fn drawn_copies(edits: Edits) {
   check_near_copies(sets)
 }
 
+// Mending should take about as long as splitting. The limit follows this machine's speed.
+fn check_mending(sets: [NamedSet<Int>], allowance: Int, at_least: Int) {
+  start = Clock.monotonic()
+  _ = hierarchy.arrange(sets, :split)
+  split = Clock.monotonic()
+  tree = hierarchy.arrange(sets, :split, allowance)
+  mending = Clock.monotonic() - split
+  Console.print("  split in {split - start}, and mended in {mending}")
+  check(mending < (split - start) * 3 + 500ms, "the time to mend")
+
+  mended = tree.outcomes.count((_, outcome) => outcome is :mended(_, _, _))
+  check(mended >= at_least, "only {mended} sets were mended")
+}
+
+// Replaces one entry in a hundred with any item, and shuffles each set.
+fn stale(take sets: List<NamedSet<Int>>, item_count: Int) -> List<NamedSet<Int>> {
+  var rng = random.new(1)
+  for edit set in sets {
+    for edit item in set.items {
+      if rng.below(100) == 0 { item = rng.below(item_count) }
+    }
+
+    rng.shuffle(edit set.items)
+  }
+
+  sets
+}
+
+// Five levels of lists, which each divide 200,000 people. Either the largest or the smallest lists
+// are the strongest.
+fn stale_company(is_top_down: Bool) {
+  var sets = List<NamedSet<Int>>()
+  for size in [200_000, 20_000, 2_000, 200, 20] {
+    for from in 0..200_000 by size { sets.push(range("{size} from {from}", from, from + size)) }
+  }
+
+  if not is_top_down { sets.reverse() }
+  check_mending(stale(sets, 200_000), 20, 1_000)
+}
+
+// Each set has to take in the strays of all those before it, so the mends grow large.
+fn stale_chain() {
+  sets = List.filled_by(1_400, at => range("first {at + 1}", 0, at + 1))
+  check_mending(stale(sets, 1_400), 100, 1_000)
+}
+
+fn stale_copies() {
+  sets = List.filled_by(1_000, at => range("copy {at}", 0, 1_000))
+  check_mending(stale(sets, 1_000_000), 20, 990)
+}
+
+fn many_mends_across_a_chain() {
+  var sets = List.filled_by(1_000, at => range("first {at + 2}", 0, at + 2))
+  for at in 0..250_000 {
+    sets.push(NamedSet { name: "pair {at}", items: [0, -1 - at] })
+  }
+
+  check_mending(sets, 50, 250_000)
+}
+
+fn one_mend_across_many() {
+  var sets = List.filled_by(200_000, at => range("three {at}", 3 * at, 3 * at + 3))
+  sets.push(NamedSet { name: "most", items: List.filled_by(400_000, at => at + at / 2) })
+  check_mending(sets, 50, 1)
+}
+
 fn timed<E>(name: Str, run: fn() fails E) {
   start = Clock.monotonic()
   run()
@@ -175,4 +241,11 @@ fn main() {
   ] {
     timed("copies with {edits}", () => drawn_copies(edits))
   }
+
+  timed("a stale company, from the top", () => stale_company(true))
+  timed("a stale company, from the bottom", () => stale_company(false))
+  timed("a stale chain", () => stale_chain())
+  timed("stale copies", () => stale_copies())
+  timed("many mends across a chain", () => many_mends_across_a_chain())
+  timed("one mend across many", () => one_mend_across_many())
 }
