@@ -303,10 +303,37 @@ pub fn Forest.graft_all(edit self, pieces: Pieces) -> List<Size> {
 // Returns the items beneath each group. Each item climbs to the top of the tree, which takes as
 // many steps as the groups have members.
 pub fn Forest.members(self) -> List<List<Size>> {
+  claim result.size == @groups.size and every group, listed in result {
+    every item: Size { listed.count_of(item) == Int(@holds(group, item)) }
+  }
+
   var members = List.filled(@groups.size, List<Size>())
   for item, home in @homes {
+    invariant members.size == @groups.size and every group, listed in members {
+      every done: Size {
+        listed.count_of(done) == Int(done < item and @holds(group, done))
+      }
+    }
+
     var place = copy home
     while place is some(group) {
+      invariant @is_place(place) and members.size == @groups.size
+      invariant every id in 0..@groups.size {
+        if is_within(@groups, place, id) { @holds(id, item) }
+      }
+
+      invariant every id, listed in members {
+        every done: Size {
+          listed.count_of(done) == Int(
+            @holds(id, done)
+              and (done < item or (done == item and not is_within(@groups, place, id)))
+          )
+        }
+      }
+
+      decreases (1 << 57) - size_at(@groups, place)
+
+      proof within_is_smaller(@groups, @groups[group].parent, group)
       members[group].push(item)
       place = @groups[group].parent
     }

@@ -7,7 +7,10 @@ part proofs/makers
 import ./crossing { Crossing, are_numbered, cross, explain }
 import ./forest { Forest, Pieces }
 import ./hierarchy { OnConflict }
-import ./mend { mend_within }
+import ./mend {
+  Mend, beneath, distance, fits, is_allowed, is_best, is_crossed, is_no_worse, is_past_mending,
+  mend_within,
+}
 
 pub type Placement =
   | kept(Size)
@@ -19,7 +22,8 @@ pub type Placement =
 // There's a placement for each set.
 pub data Layout { forest: Forest, placements: List<Placement> }
 
-// The items beneath the placement's groups are exactly the set's, and each is beneath only one.
+// The items beneath the placement's groups are exactly the set's, and each is beneath only one. A
+// mended set just has a group.
 pub spec fn is_exact(forest: Forest, set: Set<Size>, placement: Placement) -> Bool {
   match placement {
     :kept(group) => group < forest.groups.size
@@ -41,6 +45,7 @@ pub spec fn is_justified(
   on_conflict: OnConflict,
 ) -> Bool {
   match placements.get(rank) {
+    some(:mended(_, crossing)) => blames(sets, placements, rank, crossing)
     some(:split(_, crossing)) => on_conflict is :split and blames(sets, placements, rank, crossing)
     some(:set_aside(crossing)) =>
       on_conflict is :set_aside and blames(sets, placements, rank, crossing)
@@ -59,18 +64,20 @@ pub spec fn blames(
 
 pub spec fn are_real(placements: [Placement], sets: [Set<Size>]) -> Bool {
   every placement in placements {
-    if placement is :split(_, crossing) | :set_aside(crossing) { crossing.is_real(sets) }
+    if placement is :mended(_, crossing) | :split(_, crossing) | :set_aside(crossing) {
+      crossing.is_real(sets)
+    }
   }
 }
 
 pub spec fn is_in_tree(placements: [Placement], rank: Int) -> Bool {
-  placements.get(rank) is some(:kept(_) | :split(_, _))
+  placements.get(rank) is some(:kept(_) | :mended(_, _) | :split(_, _))
 }
 
-// The set at this rank was kept as the group, or has it as a piece.
+// The set at this rank was kept as the group or mended into it, or has it as a piece.
 pub spec fn owns(placements: [Placement], rank: Int, group: Size) -> Bool {
   match placements.get(rank) {
-    some(:kept(own)) => own == group
+    some(:kept(own) | :mended(own, _)) => own == group
     some(:split(pieces, _)) => pieces.has(group)
     else => false
   }
@@ -103,7 +110,7 @@ pub spec fn are_parted(
 // split, it was only cut where a stronger set's group parts its items.
 pub spec fn is_forced(forest: Forest, placements: [Placement], rank: Int, set: Set<Size>) -> Bool {
   placement = placements.get(rank) else return false
-  (if placement is :split(_, crossing) | :set_aside(crossing) {
+  (if placement is :mended(_, crossing) | :split(_, crossing) | :set_aside(crossing) {
     crossing.stronger < rank
       and is_in_way(forest, placements, crossing.stronger, set)
       and every earlier in 0..crossing.stronger { not is_in_way(forest, placements, earlier, set) }
@@ -123,6 +130,50 @@ pub spec fn is_forced(forest: Forest, placements: [Placement], rank: Int, set: S
     }
 }
 
+// These items cross no group of a set that's stronger than `rank`.
+pub spec fn fits_stronger(
+  forest: Forest,
+  placements: [Placement],
+  rank: Int,
+  items: [Int],
+) -> Bool {
+  every stronger in 0..rank {
+    every group: Size {
+      if owns(placements, stronger, group) { not is_crossed(forest, group, items) }
+    }
+  }
+}
+
+// If the set at this rank gave way, it got its best mend, or else the allowance covered no mend.
+pub spec fn is_mended_if_allowed(
+  forest: Forest,
+  placements: [Placement],
+  rank: Int,
+  set: Set<Size>,
+  allowance: Int,
+) -> Bool {
+  opaque
+  count = forest.homes.size
+  match placements.get(rank) {
+    some(:mended(group, _)) => is_allowed(
+      distance(count, set, beneath(forest, group)),
+      set.size,
+      allowance,
+    )
+      and every other: List<Int> {
+        if fits_stronger(forest, placements, rank, other) {
+          is_no_worse(count, set, beneath(forest, group), other)
+        }
+      }
+    some(:split(_, _) | :set_aside(_)) => every other: List<Int> {
+      if fits_stronger(forest, placements, rank, other) {
+        not is_allowed(distance(count, set, other), set.size, allowance)
+      }
+    }
+    else => true
+  }
+}
+
 pub fn lay_out(
   sets: [Set<Size>],
   item_count: Size,
@@ -134,6 +185,10 @@ pub fn lay_out(
   claim every rank, set in sets { is_exact(result.forest, set, result.placements[rank]) }
   claim every rank in 0..sets.size { is_justified(sets, result.placements, rank, on_conflict) }
   claim every rank, set in sets { is_forced(result.forest, result.placements, rank, set) }
+  claim every rank, set in sets {
+    is_mended_if_allowed(result.forest, result.placements, rank, set, allowance)
+  }
+
   claim every group in 0..result.forest.groups.size {
     any rank in 0..sets.size { owns(result.placements, rank, group) }
   }
@@ -147,11 +202,14 @@ pub fn lay_out(
     invariant every done in 0..rank { is_exact(forest, sets[done], placements[done]) }
     invariant every done in 0..rank { is_justified(sets, placements, done, on_conflict) }
     invariant makers.size == forest.groups.size and every group, maker in makers {
-      maker < rank and is_in_tree(placements, maker) and is_made_for(forest, group, sets[maker])
+      maker < rank and is_in_tree(placements, maker) and stands_for(forest, group, sets[maker])
     }
 
     invariant are_first_owners(makers, placements)
     invariant every done in 0..rank { is_forced(forest, placements, done, sets[done]) }
+    invariant every done in 0..rank {
+      is_mended_if_allowed(forest, placements, done, sets[done], allowance)
+    }
 
     spec before = forest
     spec earlier = placements
@@ -166,11 +224,20 @@ pub fn lay_out(
 
       proof crosses_maker(forest, crossed, sets[makers[crossed]], set)
       crossing = explain(sets, makers[crossed], rank)
-      placements.push(match (mend_within(forest, set, allowance), on_conflict) {
+      found = mend_within(forest, set, allowance)
+      placements.push(match (found, on_conflict) {
         (some(mend), _) => :mended(mend.graft(edit forest), crossing)
         (none, :set_aside) => :set_aside(crossing)
         (none, :split) => :split(forest.graft_all(pieces), crossing)
       })
+
+      prove if placements[rank] is :mended(group, _) {
+        found is some(mend) and identical(beneath(forest, group), mend.items(before))
+      } by {
+        if placements[rank] is :mended(group, _) and found is some(mend) {
+          grafted_items(before, forest, mend, group)
+        }
+      }
 
       proof new_is_forced(before, forest, placements, makers, set, pieces, crossed)
     } else if pieces.is_empty() {
@@ -185,15 +252,27 @@ pub fn lay_out(
       stays_exact(before, forest, sets[done], placements[done])
     }
 
-    prove every group, maker in makers { is_made_for(forest, group, sets[maker]) } by {
-      stays_made_for(before, forest, group, sets[maker])
+    prove every group, maker in makers { stands_for(forest, group, sets[maker]) } by {
+      keeps_standing_for(before, forest, group, sets[maker])
     }
 
     prove every group in before.groups.size..forest.groups.size {
-      is_made_for(forest, group, set)
+      stands_for(forest, group, set)
     } by {
-      piece_is_made_for(before, forest, group, set, pieces)
+      if placements[rank] is :mended(_, _) {
+        mend_stands_for(before, forest, group, set)
+      } else {
+        piece_stands_for(before, forest, group, set, pieces)
+      }
     }
+
+    prove every done in 0..rank {
+      is_mended_if_allowed(forest, placements, done, sets[done], allowance)
+    } by {
+      stays_mended(before, forest, earlier, placements, makers, done, sets[done], allowance)
+    }
+
+    proof new_is_mended(before, forest, placements, makers, set, allowance)
 
     prove every done in 0..rank { is_forced(forest, placements, done, sets[done]) } by {
       stays_forced(before, forest, earlier, placements, makers, done, sets[done])

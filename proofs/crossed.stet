@@ -48,7 +48,7 @@ proof fn Forest.has_item(self, place: Size?, piece: Piece) {
 }
 
 // A group has one of a piece's items only if it's above the piece, or wholly inside it.
-proof fn Forest.above_or_inside(self, place: Size?, piece: Piece, item: Size, group: Size) {
+pub proof fn Forest.above_or_inside(self, place: Size?, piece: Piece, item: Size, group: Size) {
   require @is_piece(place, piece) and @covers(piece, item)
   claim if is_within(@groups, place, group) { @holds(group, item) }
   claim if @holds(group, item) and not is_within(@groups, place, group) {

@@ -24,11 +24,6 @@ spec fn is_made_for(forest: Forest, group: Int, set: Set<Size>) -> Bool {
     }
 }
 
-proof fn stays_made_for(before: Forest, after: Forest, group: Size, set: Set<Size>) {
-  require after.extends(before) and group < before.groups.size and is_made_for(before, group, set)
-  claim is_made_for(after, group, set)
-}
-
 proof fn piece_is_made_for(
   before: Forest,
   after: Forest,
@@ -61,13 +56,112 @@ proof fn piece_is_made_for(
   }
 }
 
-// The oldest group that a set crosses may be only a piece of its maker, but the set crosses all of
-// the maker too. If it were inside the maker, it would cross one of the older groups that cut that
-// piece.
+// Any set whose oldest crossed group is this one crosses the maker too, as it was given.
+spec fn stands_for(forest: Forest, group: Int, maker: Set<Size>) -> Bool {
+  opaque
+  every set: Set<Size> {
+    if is_oldest_crossed(forest, group, set) { cross(maker, set) }
+  }
+}
+
+spec fn is_oldest_crossed(forest: Forest, group: Int, set: Set<Size>) -> Bool {
+  (every item in set { item < forest.homes.size })
+    and forest.crosses(group, set)
+    and every older in 0..group { not forest.crosses(older, set) }
+}
+
 proof fn crosses_maker(forest: Forest, group: Size, maker: Set<Size>, set: Set<Size>) {
+  require stands_for(forest, group, maker) and is_oldest_crossed(forest, group, set)
+  claim cross(maker, set)
+}
+
+proof fn keeps_standing_for(before: Forest, after: Forest, group: Size, maker: Set<Size>) {
+  require after.extends(before) and group < before.groups.size and stands_for(before, group, maker)
+  claim stands_for(after, group, maker)
+
+  prove every set: Set<Size> {
+    if is_oldest_crossed(after, group, set) { cross(maker, set) }
+  } by {
+    prove every older in 0..before.groups.size {
+      after.crosses(older, set) == before.crosses(older, set)
+    }
+
+    crosses_maker(before, group, maker, set)
+  }
+}
+
+// The group may be only a piece of its maker. But a set that was inside the maker would cross one
+// of the older groups that cut that piece.
+proof fn piece_stands_for(
+  before: Forest,
+  after: Forest,
+  group: Size,
+  maker: Set<Size>,
+  pieces: Pieces,
+) {
+  require after.extends(before) and before.is_cut(maker, pieces)
+  require group >= before.groups.size and after.is_one_piece(group, before, pieces)
+  claim stands_for(after, group, maker)
+
+  prove every set: Set<Size> {
+    if is_oldest_crossed(after, group, set) { cross(maker, set) }
+  } by {
+    piece_is_made_for(before, after, group, maker, pieces)
+    crosses_all_of_maker(after, group, maker, set)
+  }
+}
+
+proof fn crosses_all_of_maker(forest: Forest, group: Size, maker: Set<Size>, set: Set<Size>) {
   require is_made_for(forest, group, maker) and forest.crosses(group, set)
   require every older in 0..group { not forest.crosses(older, set) }
   claim cross(maker, set)
+}
+
+proof fn crosses_as_list(forest: Forest, group: Int, set: Set<Size>, items: [Int]) {
+  require every item in set { item < forest.homes.size }
+  require every item in 0..forest.homes.size { items.has(item) == set.has(item) }
+  claim is_crossed(forest, group, items) == forest.crosses(group, set)
+}
+
+proof fn mend_stands_for(before: Forest, after: Forest, group: Size, maker: Set<Size>) {
+  require after.extends(before)
+    and group == before.groups.size
+    and is_best(before, maker, beneath(after, group))
+  claim stands_for(after, group, maker)
+
+  prove every set: Set<Size> {
+    if is_oldest_crossed(after, group, set) { cross(maker, set) }
+  } by {
+    spec items = mend.those(before.homes.size, item => mend.is_in(set, item))
+    prove every older in 0..group + 1 {
+      is_crossed(after, older, items) == after.crosses(older, set)
+    } by {
+      crosses_as_list(after, older, set, items)
+    }
+
+    crossed_as_before(before, after, items)
+    prove fits(before, items) and is_crossed(after, group, items)
+    mend.crosses_given(before, maker, beneath(after, group), items)
+  }
+}
+
+proof fn crossed_as_before(before: Forest, after: Forest, items: [Int]) {
+  require after.extends(before)
+  claim every group in 0..before.groups.size {
+    is_crossed(after, group, items) == is_crossed(before, group, items)
+  }
+}
+
+proof fn grafted_items(before: Forest, after: Forest, mend: Mend, group: Size) {
+  require after.extends(before)
+    and every item: Size { after.holds(group, item) == before.covers(mend.piece, item) }
+  claim identical(beneath(after, group), mend.items(before))
+
+  filter_same(
+    range_list(0, before.homes.size),
+    item => after.holds(group, item),
+    item => before.covers(mend.piece, item),
+  )
 }
 
 // A group's maker is the first set that owns it, and older groups have earlier makers.
@@ -161,7 +255,7 @@ proof fn new_is_forced(
     and makers.size == before.groups.size
   require before.crosses(crossed, set)
     and every older in 0..crossed { not before.crosses(older, set) }
-  require if placements[rank] is :split(_, crossing) | :set_aside(crossing) {
+  require if placements[rank] is :mended(_, crossing) | :split(_, crossing) | :set_aside(crossing) {
     crossing.stronger == makers[crossed]
   }
 
@@ -195,5 +289,84 @@ proof fn new_is_forced(
     }
   } by {
     before.cut_for_a_reason(set, pieces, a, b)
+  }
+}
+
+proof fn stays_mended(
+  before: Forest,
+  after: Forest,
+  earlier: [Placement],
+  placements: [Placement],
+  makers: [Size],
+  rank: Size,
+  set: Set<Size>,
+  allowance: Int,
+) {
+  require after.extends(before)
+    and rank < earlier.size <= placements.size
+    and placements[..earlier.size] == earlier
+  require are_first_owners(makers, earlier) and makers.size == before.groups.size
+  require is_mended_if_allowed(before, earlier, rank, set, allowance)
+  claim is_mended_if_allowed(after, placements, rank, set, allowance)
+
+  prove every other: List<Int> {
+    if fits_stronger(after, placements, rank, other) { fits_stronger(before, earlier, rank, other) }
+  } by {
+    crossed_as_before(before, after, other)
+    prove every stronger in 0..rank {
+      every group: Size {
+        if owns(earlier, stronger, group) {
+          owns(placements, stronger, group) and group < before.groups.size
+        }
+      }
+    }
+  }
+
+  prove placements[rank] == earlier[rank]
+
+  if earlier[rank] is :mended(group, _) {
+    prove owns(earlier, rank, group)
+    filter_same(
+      range_list(0, before.homes.size),
+      item => after.holds(group, item),
+      item => before.holds(group, item),
+    )
+    prove identical(beneath(after, group), beneath(before, group))
+  }
+}
+
+// The last placement is for this set. Every group in `before` is a stronger set's.
+proof fn new_is_mended(
+  before: Forest,
+  after: Forest,
+  placements: [Placement],
+  makers: [Size],
+  set: Set<Size>,
+  allowance: Int,
+) {
+  require placements.size > 0 and after.extends(before)
+
+  spec rank = placements.size - 1
+
+  require are_first_owners(makers, placements[..rank]) and makers.size == before.groups.size
+  require if placements[rank] is :mended(group, _) {
+    is_best(before, set, beneath(after, group))
+      and is_allowed(distance(before.homes.size, set, beneath(after, group)), set.size, allowance)
+  }
+
+  require if placements[rank] is :split(_, _) | :set_aside(_) {
+    is_past_mending(before, set, allowance)
+  }
+
+  claim is_mended_if_allowed(after, placements, rank, set, allowance)
+
+  prove every group in 0..before.groups.size {
+    makers[group] < rank and owns(placements, makers[group], group)
+  }
+
+  prove every other: List<Int> {
+    if fits_stronger(after, placements, rank, other) { fits(before, other) }
+  } by {
+    crossed_as_before(before, after, other)
   }
 }

@@ -3,7 +3,7 @@
 part of forest
 
 // A part of a set is no larger than the set, and is all of it if it's as large.
-proof fn count_part(n: Int, part: fn(Int) -> Bool, whole: fn(Int) -> Bool) {
+pub proof fn count_part(n: Int, part: fn(Int) -> Bool, whole: fn(Int) -> Bool) {
   require every i in 0..n {
     if part(i) { whole(i) }
   }
@@ -16,7 +16,7 @@ proof fn count_part(n: Int, part: fn(Int) -> Bool, whole: fn(Int) -> Bool) {
   if n > 0 { count_part(n - 1, part, whole) }
 }
 
-proof fn count_union(n: Int, a: fn(Int) -> Bool, b: fn(Int) -> Bool, both: fn(Int) -> Bool) {
+pub proof fn count_union(n: Int, a: fn(Int) -> Bool, b: fn(Int) -> Bool, both: fn(Int) -> Bool) {
   require every i in 0..n { both(i) == (a(i) or b(i)) and not (a(i) and b(i)) }
   decreases n
   claim range_list(0, n).count(both) == range_list(0, n).count(a) + range_list(0, n).count(b)
@@ -24,7 +24,7 @@ proof fn count_union(n: Int, a: fn(Int) -> Bool, b: fn(Int) -> Bool, both: fn(In
   if n > 0 { count_union(n - 1, a, b, both) }
 }
 
-proof fn Forest.with_item(self, place: Size?, before: Piece, after: Piece, item: Size) {
+pub proof fn Forest.with_item(self, place: Size?, before: Piece, after: Piece, item: Size) {
   require before == Piece {} or @is_piece(place, before)
   require item < @homes.size and @homes[item] == place and not @covers(before, item)
   require after.items == before.items + [item]
@@ -43,7 +43,7 @@ proof fn Forest.with_item(self, place: Size?, before: Piece, after: Piece, item:
   )
 }
 
-proof fn Forest.with_group(self, place: Size?, before: Piece, after: Piece, group: Size) {
+pub proof fn Forest.with_group(self, place: Size?, before: Piece, after: Piece, group: Size) {
   require before == Piece {} or @is_piece(place, before)
   require group < @groups.size and @groups[group].parent == place
   require every item: Size { not (@covers(before, item) and @holds(group, item)) }
@@ -63,7 +63,7 @@ proof fn Forest.with_group(self, place: Size?, before: Piece, after: Piece, grou
 }
 
 // A piece is inside the group that it's under, and is all of it exactly if it's as large.
-proof fn Forest.fits_in_place(self, place: Size?, piece: Piece) {
+pub proof fn Forest.fits_in_place(self, place: Size?, piece: Piece) {
   require @is_piece(place, piece)
   claim if place is some(group) {
     group < @groups.size
