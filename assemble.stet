@@ -56,7 +56,7 @@ spec fn mirrors<Item: Key + Copy + Owned>(
 fn groups_of<Item: Key + Copy + Owned>(forest: Forest, items: Set<Item>) -> List<Group<Item>> {
   proved require items.size == forest.homes.size
   claim mirrors(result, forest, items)
-  claim every group in result { group.names.is_empty() and group.piece_of.is_empty() }
+  claim every group in result { is_unlabeled(group) }
 
   var children = List.filled(forest.groups.size, List<GroupId>())
   for id, node in forest.groups {
@@ -117,7 +117,7 @@ spec fn are_homeless<Item: Key + Copy + Owned>(
 
 // Lists each set at the groups that its outcome names.
 fn add_labels<Item: Owned>(edit groups: [Group<Item>], outcomes: Map<Text, Outcome<Item>>) {
-  proved require every group in groups { group.names.is_empty() and group.piece_of.is_empty() }
+  proved require every group in groups { is_unlabeled(group) }
   proved require every at in 0..outcomes.size { has_groups(outcomes.value_at(at), groups.size) }
   claim are_labeled(groups, outcomes)
   claim every id, group in old groups { differs_in_labels(groups[id], group) }
@@ -128,9 +128,12 @@ fn add_labels<Item: Owned>(edit groups: [Group<Item>], outcomes: Map<Text, Outco
         group.names.has(name) == (is_before(outcomes, name, at) and is_kept_as(outcomes, name, id))
           and group.piece_of.has(name)
             == (is_before(outcomes, name, at) and has_piece(outcomes, name, id))
+          and group.mended.has(name)
+            == (is_before(outcomes, name, at) and is_mended_into(outcomes, name, id))
       })
         and follow(group.names, outcomes)
         and follow(group.piece_of, outcomes)
+        and follow(group.mended, outcomes)
     }
 
     name = outcomes.key_at(at)
@@ -149,6 +152,7 @@ fn label_pieces<Item: Owned>(edit groups: [Group<Item>], pieces: [GroupId], name
   claim every id, group in old groups {
     differs_in_labels(groups[id], group)
       and groups[id].names == group.names
+      and groups[id].mended == group.mended
       and groups[id].piece_of
         == if pieces.has(id) { group.piece_of + [name] } else { group.piece_of }
   }
@@ -157,6 +161,7 @@ fn label_pieces<Item: Owned>(edit groups: [Group<Item>], pieces: [GroupId], name
     invariant every id, group in old groups {
       differs_in_labels(groups[id], group)
         and groups[id].names == group.names
+        and groups[id].mended == group.mended
         and groups[id].piece_of
           == if pieces[..at].has(id) { group.piece_of + [name] } else { group.piece_of }
     }
@@ -172,7 +177,15 @@ fn outcomes_of<Item: Key + Copy + Owned>(
   catalog: Catalog<Item>,
 ) -> Map<Text, Outcome<Item>> {
   proved require catalog.describes(sets) and placements.size == sets.size
-  proved require are_real(placements, catalog.members)
+  proved require are_real(placements, catalog.members) and forest.homes.size == catalog.items.size
+  proved require every placement in placements {
+    if placement is :mended(group, _) { group < forest.groups.size }
+  }
+
+  claim every rank in 0..sets.size {
+    is_corrected(result, sets, catalog, forest, placements, rank)
+  }
+
   claim every rank in 0..sets.size { is_reported(result, sets, catalog, placements, rank) }
   claim is_in_rank_order(result, sets, catalog.ranking)
 
@@ -184,6 +197,10 @@ fn outcomes_of<Item: Key + Copy + Owned>(
   var outcomes = Map<Text, Outcome<Item>>()
   for rank, placement in placements {
     invariant is_in_rank_order(outcomes, sets, catalog.ranking[..rank])
+    invariant marks.size == catalog.items.size and every mark in marks { not mark }
+    invariant every done in 0..rank {
+      is_corrected(outcomes, sets, catalog, forest, placements, done)
+    }
 
     prove every done in 0..rank {
       sets[catalog.ranking[done]].name != sets[catalog.ranking[rank]].name
@@ -193,7 +210,7 @@ fn outcomes_of<Item: Key + Copy + Owned>(
       :kept(group) => :kept(group)
       :mended(group, crossing) => :mended(
         group,
-        correction_of(catalog.members[rank].keys(), members[group], catalog.items, edit marks),
+        correction_of(catalog.members[rank], members[group], catalog.items, edit marks),
         describe(crossing, sets, catalog),
       )
       :split(pieces, crossing) => :split(pieces, describe(crossing, sets, catalog))
@@ -205,22 +222,78 @@ fn outcomes_of<Item: Key + Copy + Owned>(
   outcomes
 }
 
-// `marks` has a false for each item, before and after.
 fn correction_of<Item: Key + Copy + Owned>(
-  given: [Size],
+  set: Set<Size>,
   mended: [Size],
   items: Set<Item>,
   edit marks: [Bool],
 ) -> Correction<Item> {
-  added = only_in(mended, given, edit marks).map(number => copy items.key_at(number))
-  dropped = only_in(given, mended, edit marks).map(number => copy items.key_at(number))
-  Correction { added, dropped }
+  proved require marks.size == items.size and every mark in marks { not mark }
+  proved require every number in set { number < items.size }
+  proved require every number: Size { mended.count_of(number) <= Int(number < items.size) }
+  claim every mark in marks { not mark }
+  claim every item: Item {
+    result.added.count_of(item)
+        == Int(items.position(item) is some(number) and mended.has(number) and not set.has(number))
+      and result.dropped.count_of(item)
+        == Int(items.position(item) is some(number) and set.has(number) and not mended.has(number))
+  }
+
+  given = set.keys()
+  Correction {
+    added: only_in(mended, given, items, edit marks),
+    dropped: only_in(given, mended, items, edit marks),
+  }
 }
 
-// Returns the numbers that aren't among `others`, in order. Marks are much quicker here than a Set.
-fn only_in(numbers: [Size], others: [Size], edit marks: [Bool]) -> List<Size> {
-  for number in others { marks[number] = true }
-  found = numbers.filter(number => not marks[number])
-  for number in others { marks[number] = false }
+// Returns the items whose numbers aren't among `others`, in order. Marking those is much quicker
+// than making a Set of them.
+fn only_in<Item: Key + Copy + Owned>(
+  numbers: [Size],
+  others: [Size],
+  items: Set<Item>,
+  edit marks: [Bool],
+) -> List<Item> {
+  proved require marks.size == items.size and every mark in marks { not mark }
+  proved require every number in numbers { number < items.size }
+  proved require every number in others { number < items.size }
+  claim every mark in marks { not mark }
+  claim every item: Item {
+    result.count_of(item)
+      == if items.position(item) is some(number) and not others.has(number) {
+        numbers.count_of(number)
+      } else {
+        0
+      }
+  }
+
+  for at, other in others {
+    invariant every number in 0..marks.size { marks[number] == others[..at].has(number) }
+
+    marks[other] = true
+  }
+
+  var found = List<Item>()
+  for at, next in numbers {
+    invariant every item: Item {
+      found.count_of(item)
+        == if items.position(item) is some(number) and not others.has(number) {
+          numbers[..at].count_of(number)
+        } else {
+          0
+        }
+    }
+
+    if not marks[next] { found.push(items.key_at(next)) }
+  }
+
+  for at, other in others {
+    invariant every number in 0..marks.size {
+      if marks[number] { others[at..].has(number) }
+    }
+
+    marks[other] = false
+  }
+
   found
 }

@@ -1,8 +1,12 @@
 // Checks the caller's sets and numbers their items, so that the rest of the work compares numbers,
 // whatever an item is.
 
+part proofs/reading
+
 import ./crossing { are_numbered }
-import ./hierarchy { DuplicateName, NamedSet, has_unique_names, is_ranking }
+import ./hierarchy {
+  DuplicateName, NamedSet, has_unique_names, is_listed_before, is_ranking, is_read_before,
+}
 
 pub type Catalog<Item: Key + Copy + Owned> {
   // Every item once. An item's position here is its number.
@@ -34,6 +38,19 @@ pub spec fn are_all_used(members: [Set<Size>], item_count: Size) -> Bool {
   }
 }
 
+// An item that's read earlier has a lower number.
+pub spec fn is_in_reading_order<Item: Key + Owned>(
+  known: Set<Item>,
+  sets: [NamedSet<Item>],
+) -> Bool {
+  opaque
+  every later in 0..known.size {
+    every lower in 0..later {
+      is_read_before(sets, known.key_at(lower), known.key_at(later))
+    }
+  }
+}
+
 pub spec fn Catalog.describes(self, sets: [NamedSet<Item>]) -> Bool {
   has_unique_names(sets)
     and is_ranking(@ranking, sets)
@@ -47,17 +64,24 @@ pub fn Catalog.new(sets: [NamedSet<Item>]) -> Catalog<Item> fails DuplicateName 
     result.describes(sets) and are_all_used(result.members, result.items.size)
   }
 
+  claim if succeeds { is_in_reading_order(result.items, sets) }
+
   check_names(sets)
 
   ranking = rank(sets)
   var items = Set<Item>(), members = List<Set<Size>>()
+  proof nothing_read(items, sets)
   for at, position in ranking {
+    invariant is_in_reading_order(items, sets)
     invariant members.size == at and are_all_used(members, items.size)
     invariant every done in 0..at {
       is_numbering(members[done], sets[ranking[done]].items, items)
     }
 
-    members.push(number(edit items, sets[position].items))
+    spec before = items
+    numbers = number(edit items, sets[position].items)
+    proof one_more_read(before, items, members, sets, ranking)
+    members.push(numbers)
   }
 
   Catalog { items, ranking, members }
@@ -85,16 +109,24 @@ fn number<Item: Key + Copy + Owned>(edit known: Set<Item>, items: [Item]) -> Set
   }
 
   claim every position in old known.size..known.size { result.has(position) }
+  claim are_in_listed_order(known, old known.size, items)
 
   var numbers = Set<Size>()
   for at, item in items {
     invariant is_numbering(numbers, items[..at], known)
+    invariant are_in_listed_order(known, old known.size, items)
+    invariant every position in old known.size..known.size {
+      items[..at].has(known.key_at(position))
+    }
+
+    spec before = known
 
     if known.position(item) is some(position) {
       numbers.add(position)
     } else {
       numbers.add(known.size)
       known.add(item)
+      proof one_more_listed(before, known, old known.size, items, at)
     }
   }
 

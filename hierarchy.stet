@@ -7,16 +7,20 @@ part conflicts
 part laws
 part outline
 part rules
+part proofs/corrections
 part proofs/cuts
 part proofs/labels
 part proofs/names
 part proofs/weaker
 
 import error
-import ./catalog { Catalog, are_all_used, is_numbering }
+import ./catalog { Catalog, are_all_used, is_in_reading_order, is_numbering }
 import ./crossing { Crossing, are_all_crossings, cross, crossings }
-import ./forest { Forest, is_within, within_is_smaller }
-import ./placement { Layout, Placement, are_real, is_exact, is_forced, is_justified, lay_out }
+import ./forest { Forest, count_part, is_within, within_is_smaller }
+import ./placement {
+  Layout, Placement, are_real, is_exact, is_forced, is_justified, is_mended_if_allowed, lay_out,
+}
+import ./mend { additions, beneath, drops, is_in, those }
 
 // A higher priority is stronger. Of two sets with the same priority, the earlier is stronger. An
 // item that's listed twice counts once.
@@ -93,15 +97,26 @@ pub fn arrange<Item: Key + Copy + Owned>(
   claim terminates
   claim never panics
   claim succeeds == has_unique_names(sets)
-  claim if succeeds { result.arranges(sets, on_conflict) }
+  claim if succeeds {
+    result.accounts_for(sets, on_conflict) and result.mends(sets, allowance)
+  }
+
+  claim if succeeds and allowance <= 0 {
+    result.arranges(sets, on_conflict) and every group in result.groups { group.mended.is_empty() }
+  }
+
   claim if succeeds { result.lists_strongest_first(sets) }
   claim if succeeds {
-    every group in result.groups { group.names.size + group.piece_of.size > 0 }
+    every group in result.groups {
+      group.names.size + group.piece_of.size + group.mended.size > 0
+    }
   }
 
   claim if succeeds {
     every item: Item {
       result.unplaced.count_of(item) == Int(result.is_left_out(item, sets))
+        and result.unplaced.has(item)
+          == (result.group_of(item) is none and any set in sets { set.items.has(item) })
     }
   }
 
@@ -113,19 +128,24 @@ pub fn arrange<Item: Key + Copy + Owned>(
       and tree.has_members_of(sets[position], outcome)
       and tree.gave_way_fairly(sets, position, outcome, on_conflict)
       and tree.gave_way_least(sets, position, outcome)
+      and tree.was_mended_if_allowed(sets, position, outcome, allowance)
   } by {
     members_by_name(tree, sets, catalog, layout, rank)
     conflict_by_name(tree, sets, catalog, layout, rank, on_conflict)
     cut_by_name(tree, sets, catalog, layout, rank)
+    mend_by_name(tree, sets, catalog, layout, rank, allowance)
   }
 
   proof outcomes_by_strength(tree, sets, catalog, layout)
+  proof tree.nothing_mended(sets, allowance)
   proof each_group_has_a_label(tree, sets, catalog, layout)
   prove every item: Item {
     tree.unplaced.count_of(item) == Int(tree.is_left_out(item, sets))
+      and tree.unplaced.has(item)
+        == (tree.group_of(item) is none and any set in sets { set.items.has(item) })
   } by {
     known_if_in_a_set(sets, catalog, item)
-    tree.placed_unless_set_aside(sets, on_conflict, item)
+    tree.placed_by_a_set(sets, on_conflict, item)
   }
 
   tree

@@ -72,7 +72,7 @@ pub proof fn Hierarchy.kept_if_it_fits(
   on_conflict: OnConflict,
   position: Size,
 ) {
-  require @arranges(sets, on_conflict) and position < sets.size
+  require @accounts_for(sets, on_conflict) and position < sets.size
 
   spec set = sets[position]
   claim (@outcomes.get(set.name) is some(:empty)) == set.items.is_empty()
@@ -88,7 +88,7 @@ pub proof fn Hierarchy.kept_if_it_fits(
 }
 
 // The group or piece that has one of a set's items has all the others too, except those that a
-// stronger set parts from it.
+// stronger set parts from it. That's unless the set was mended.
 pub proof fn Hierarchy.pieces_are_exact(
   self,
   sets: [NamedSet<Item>],
@@ -97,8 +97,9 @@ pub proof fn Hierarchy.pieces_are_exact(
   piece: GroupId,
   a: Item,
 ) {
-  require @arranges(sets, on_conflict) and position < sets.size
+  require @accounts_for(sets, on_conflict) and position < sets.size
   require @owns(sets[position].name, piece) and @is_beneath(a, piece)
+  require @outcomes.get(sets[position].name) is not some(:mended(_, _, _))
   claim every b: Item {
     @is_beneath(b, piece) == (sets[position].items.has(b) and not @are_parted(sets, position, a, b))
   }
@@ -123,7 +124,7 @@ pub proof fn Hierarchy.pieces_are_fewest(
   position: Size,
   parts: [List<Item>],
 ) {
-  require @arranges(sets, on_conflict) and position < sets.size
+  require @accounts_for(sets, on_conflict) and position < sets.size
   require every item: Item {
     sets[position].items.has(item) == any part in parts { part.has(item) }
   }
@@ -160,7 +161,40 @@ pub proof fn Hierarchy.pieces_are_fewest(
 }
 
 // Adding, removing, changing or reordering weaker sets has no effect on what becomes of a set, or
-// on how it's cut.
+// on how it's mended or cut.
+pub proof fn Hierarchy.weaker_sets_change_no_mend(
+  self,
+  sets: [NamedSet<Item>],
+  ranking: [Size],
+  other: Hierarchy<Item>,
+  others: [NamedSet<Item>],
+  other_ranking: [Size],
+  on_conflict: OnConflict,
+  allowance: Int,
+  count: Size,
+) {
+  require @accounts_for(sets, on_conflict) and other.accounts_for(others, on_conflict)
+  require @mends(sets, allowance) and other.mends(others, allowance)
+  require share_strongest(sets, ranking, others, other_ranking, count)
+  decreases count
+  claim every rank in 0..count { @agrees_with(other, sets[ranking[rank]].name) }
+
+  if count > 0 {
+    @weaker_sets_change_no_mend(
+      sets,
+      ranking,
+      other,
+      others,
+      other_ranking,
+      on_conflict,
+      allowance,
+      count - 1,
+    )
+    @next_agrees(sets, ranking, other, others, other_ranking, on_conflict, count - 1, allowance)
+  }
+}
+
+// The same, for sets that were arranged with no allowance.
 pub proof fn Hierarchy.weaker_sets_change_nothing(
   self,
   sets: [NamedSet<Item>],
@@ -173,11 +207,7 @@ pub proof fn Hierarchy.weaker_sets_change_nothing(
 ) {
   require @arranges(sets, on_conflict) and other.arranges(others, on_conflict)
   require share_strongest(sets, ranking, others, other_ranking, count)
-  decreases count
   claim every rank in 0..count { @agrees_with(other, sets[ranking[rank]].name) }
 
-  if count > 0 {
-    @weaker_sets_change_nothing(sets, ranking, other, others, other_ranking, on_conflict, count - 1)
-    @next_agrees(sets, ranking, other, others, other_ranking, on_conflict, count - 1)
-  }
+  @weaker_sets_change_no_mend(sets, ranking, other, others, other_ranking, on_conflict, 0, count)
 }

@@ -5,15 +5,27 @@ import ./hierarchy { Hierarchy, NamedSet, OnConflict }
 
 pub data Record { id: Int, label: Text }
 
-pub fn use_ints(sets: [NamedSet<Int>], on_conflict: OnConflict) { use_all(sets, on_conflict) }
-pub fn use_texts(sets: [NamedSet<Text>], on_conflict: OnConflict) { use_all(sets, on_conflict) }
-pub fn use_records(sets: [NamedSet<Record>], on_conflict: OnConflict) { use_all(sets, on_conflict) }
+pub fn use_ints(sets: [NamedSet<Int>], on_conflict: OnConflict, allowance: Int) {
+  use_all(sets, on_conflict, allowance)
+}
 
-fn use_all<Item: Key + Copy + Owned>(sets: [NamedSet<Item>], on_conflict: OnConflict) {
+pub fn use_texts(sets: [NamedSet<Text>], on_conflict: OnConflict, allowance: Int) {
+  use_all(sets, on_conflict, allowance)
+}
+
+pub fn use_records(sets: [NamedSet<Record>], on_conflict: OnConflict, allowance: Int) {
+  use_all(sets, on_conflict, allowance)
+}
+
+fn use_all<Item: Key + Copy + Owned>(
+  sets: [NamedSet<Item>],
+  on_conflict: OnConflict,
+  allowance: Int,
+) {
   claim never panics
 
   _ = hierarchy.all_conflicts(sets)
-  tree = hierarchy.arrange(sets, on_conflict)
+  tree = hierarchy.arrange(sets, on_conflict, allowance)
   proof use_laws(tree, sets, on_conflict)  // This has the laws proved for each kind of item too.
   for group in 0..tree.groups.size { _ = tree.members(group) }
   for set in sets {
@@ -28,7 +40,7 @@ proof fn use_laws<Item: Key + Copy + Owned>(
   sets: [NamedSet<Item>],
   on_conflict: OnConflict,
 ) {
-  require tree.arranges(sets, on_conflict)
+  require tree.accounts_for(sets, on_conflict)
 
   if tree.groups.size > 0 and sets.first() is some(set) and set.items.first() is some(item) {
     tree.items_are_deepest(item, 0)
@@ -36,7 +48,7 @@ proof fn use_laws<Item: Key + Copy + Owned>(
     tree.groups_differ(0, 0)
   }
 
-  if sets is [set] and set.items.is_empty() {
+  if sets is [set] and set.items.is_empty() and tree.mends(sets, 0) {
     tree.pieces_are_fewest(sets, on_conflict, 0, [])
     tree.weaker_sets_change_nothing(sets, [0], tree, sets, [0], on_conflict, 0)
   }

@@ -1,4 +1,5 @@
-// The terms that the package's claims use, written from SPEC.md. None of this is ever run.
+// The terms that the package's claims use, written from SPEC.md and NOTES.md. None of this is ever
+// run.
 
 part of hierarchy
 
@@ -105,9 +106,11 @@ pub spec fn Hierarchy.is_beneath(self, item: Item, group: Int) -> Bool {
   @items.position(item) is some(number) and @forest.holds(group, number)
 }
 
-// The set with this name was kept as the group, or has it as a piece.
+// The set with this name was kept as the group or mended into it, or has it as a piece.
 pub spec fn Hierarchy.owns(self, name: Str, group: GroupId) -> Bool {
-  is_kept_as(@outcomes, name, group) or has_piece(@outcomes, name, group)
+  is_kept_as(@outcomes, name, group)
+    or is_mended_into(@outcomes, name, group)
+    or has_piece(@outcomes, name, group)
 }
 
 // The group and these items have one in common, and each has one that the other lacks.
@@ -139,8 +142,21 @@ pub spec fn Hierarchy.are_parted(
   }
 }
 
-// Each set has an outcome, which follows the rules below.
+// This is how the sets are arranged with no allowance.
 pub spec fn Hierarchy.arranges(self, sets: [NamedSet<Item>], on_conflict: OnConflict) -> Bool {
+  @accounts_for(sets, on_conflict) and @mends(sets, 0)
+}
+
+// The sets that were mended are those that the allowance covers, and each got its best mend.
+pub spec fn Hierarchy.mends(self, sets: [NamedSet<Item>], allowance: Int) -> Bool {
+  every position, set in sets {
+    @outcomes.get(set.name) is some(outcome)
+      and @was_mended_if_allowed(sets, position, outcome, allowance)
+  }
+}
+
+// Each set has an outcome, which follows the rules below.
+pub spec fn Hierarchy.accounts_for(self, sets: [NamedSet<Item>], on_conflict: OnConflict) -> Bool {
   every position, set in sets {
     @outcomes.get(set.name) is some(outcome)
       and @has_members_of(set, outcome)
@@ -149,12 +165,17 @@ pub spec fn Hierarchy.arranges(self, sets: [NamedSet<Item>], on_conflict: OnConf
   }
 }
 
-// The items beneath the outcome's groups are exactly the set's, and each is beneath only one.
+// The items beneath the outcome's groups are exactly the set's, and each is beneath only one. For
+// a mended set, the correction lists each item in which they differ, once.
 pub spec fn Hierarchy.has_members_of(self, set: NamedSet<Item>, outcome: Outcome<Item>) -> Bool {
   match outcome {
     :kept(group) => group < @groups.size
       and every item: Item { @is_beneath(item, group) == set.items.has(item) }
-    :mended(group, _, _) => group < @groups.size
+    :mended(group, correction, _) => group < @groups.size and every item: Item {
+      correction.added.count_of(item) == Int(@is_beneath(item, group) and not set.items.has(item))
+        and correction.dropped.count_of(item)
+          == Int(set.items.has(item) and not @is_beneath(item, group))
+    }
     :split(pieces, _) => (every piece in pieces { piece < @groups.size }) and every item: Item {
       pieces.count(piece => @is_beneath(item, piece)) == Int(set.items.has(item))
     }
@@ -187,7 +208,7 @@ pub spec fn Hierarchy.is_reason(
   position: Int,
 ) -> Bool {
   (any stronger in 0..sets.size { conflict.is_between(sets, stronger, position) })
-    and @outcomes.get(conflict.stronger) is some(:kept(_) | :split(_, _))
+    and @outcomes.get(conflict.stronger) is some(:kept(_) | :mended(_, _, _) | :split(_, _))
 }
 
 // If the set at this position gave way, it had to, and it was cut no more than it had to be.
@@ -242,10 +263,121 @@ pub spec fn Hierarchy.is_cut_by_stronger(
   }
 }
 
-// The item is in some of the sets, and all of those were set aside.
+// If the set at this position gave way, it got the best correction that fits, or else the allowance
+// covered none that does.
+pub spec fn Hierarchy.was_mended_if_allowed(
+  self,
+  sets: [NamedSet<Item>],
+  position: Int,
+  outcome: Outcome<Item>,
+  allowance: Int,
+) -> Bool {
+  set = sets.get(position) else return false
+  match outcome {
+    :mended(_, correction, _) => correction.is_allowed(set, allowance)
+      and every other: Correction<Item> {
+        if @is_mend(other, sets, position) { correction.is_no_worse(other, sets) }
+      }
+    :split(_, _) | :set_aside(_) => every other: Correction<Item> {
+      if @is_mend(other, sets, position) { not other.is_allowed(set, allowance) }
+    }
+    :kept(_) | :empty => true
+  }
+}
+
+// With this correction, the set at this position would have no stronger set in its way.
+pub spec fn Hierarchy.is_mend(
+  self,
+  correction: Correction<Item>,
+  sets: [NamedSet<Item>],
+  position: Int,
+) -> Bool {
+  opaque
+  set = sets.get(position) else return false
+  every stronger in 0..sets.size {
+    if is_stronger(sets, stronger, position) {
+      not @is_in_way(sets[stronger].name, correction.applied_to(set.items))
+    }
+  }
+}
+
+pub spec fn Correction.applied_to<Item: Equal + Owned>(self, items: [Item]) -> [Item] {
+  opaque
+
+  claim every item: Item {
+    result.has(item) == (@added.has(item) or (items.has(item) and not @dropped.has(item)))
+  }
+
+  items.filter(item => not @dropped.has(item)) + @added
+}
+
+pub spec fn Correction.changes(self) -> Int { @added.size + @dropped.size }
+
+pub spec fn Correction.is_allowed<Item: Equal + Owned>(
+  self,
+  set: NamedSet<Item>,
+  allowance: Int,
+) -> Bool {
+  allowance > 0 and @changes() * 100 <= allowance * distinct_count(set.items)
+}
+
+pub spec fn distinct_count<Item: Equal + Owned>(items: [Item]) -> Int {
+  decreases items.size
+
+  last = items.last() else return 0
+  earlier = items[..items.size - 1]
+  distinct_count(earlier) + Int(not earlier.has(last))
+}
+
+// This has fewer changes than the other, or as many with fewer additions. If they tie, it makes no
+// change that the other doesn't, or it keeps the earliest item that just one of them drops.
+pub spec fn Correction.is_no_worse<Item: Equal + Owned>(
+  self,
+  other: Correction<Item>,
+  sets: [NamedSet<Item>],
+) -> Bool {
+  opaque
+  if @changes() != other.changes() { return @changes() < other.changes() }
+  if @added.size != other.added.size { return @added.size < other.added.size }
+  @is_part_of(other) or any first in other.dropped {
+    not @dropped.has(first)
+      and every item in @dropped { other.dropped.has(item) or is_read_before(sets, first, item) }
+  }
+}
+
+pub spec fn Correction.is_part_of<Item: Equal + Owned>(self, other: Correction<Item>) -> Bool {
+  (every item in @added { other.added.has(item) })
+    and every item in @dropped { other.dropped.has(item) }
+}
+
+// Reading the sets strongest first, each in its given order, comes to a before it comes to b.
+pub spec fn is_read_before<Item: Equal + Owned>(sets: [NamedSet<Item>], a: Item, b: Item) -> Bool {
+  opaque
+  any position in 0..sets.size {
+    is_listed_before(sets[position].items, a, b) and every stronger in 0..sets.size {
+      if is_stronger(sets, stronger, position) { not sets[stronger].items.has(b) }
+    }
+  }
+}
+
+pub spec fn is_listed_before<Item: Equal + Owned>(items: [Item], a: Item, b: Item) -> Bool {
+  any at in 0..items.size {
+    items[at] == a and every earlier in 0..at + 1 { items[earlier] != b }
+  }
+}
+
+// The item is in some of the sets. All of those were set aside or dropped it, and none added it.
 pub spec fn Hierarchy.is_left_out(self, item: Item, sets: [NamedSet<Item>]) -> Bool {
-  (any set in sets { set.items.has(item) }) and every set in sets {
-    if set.items.has(item) { @outcomes.get(set.name) is some(:set_aside(_)) }
+  (any set in sets { set.items.has(item) }) and every set in sets { not @places(set, item) }
+}
+
+// The item is in the set, as that went into the tree.
+pub spec fn Hierarchy.places(self, set: NamedSet<Item>, item: Item) -> Bool {
+  match @outcomes.get(set.name) {
+    some(:set_aside(_)) => false
+    some(:mended(_, correction, _)) =>
+      correction.added.has(item) or (set.items.has(item) and not correction.dropped.has(item))
+    else => set.items.has(item)
   }
 }
 
@@ -261,8 +393,9 @@ pub spec fn Hierarchy.lists_strongest_first(self, sets: [NamedSet<Item>]) -> Boo
     }
 }
 
-// A group's `names` are the sets that were kept as it, and its `piece_of` are those that have it as
-// a piece. Each is listed once, in the order of the outcomes.
+// A group's `names` are the sets that were kept as it, its `piece_of` those that have it as a
+// piece, and its `mended` those that were mended into it. Each is listed once, in the order of the
+// outcomes.
 pub spec fn are_labeled<Item: Owned>(
   groups: [Group<Item>],
   outcomes: Map<Text, Outcome<Item>>,
@@ -271,9 +404,11 @@ pub spec fn are_labeled<Item: Owned>(
     (every name: Text {
       group.names.has(name) == is_kept_as(outcomes, name, id)
         and group.piece_of.has(name) == has_piece(outcomes, name, id)
+        and group.mended.has(name) == is_mended_into(outcomes, name, id)
     })
       and follow(group.names, outcomes)
       and follow(group.piece_of, outcomes)
+      and follow(group.mended, outcomes)
   }
 }
 
@@ -283,6 +418,14 @@ pub spec fn is_kept_as<Item: Owned>(
   group: GroupId,
 ) -> Bool {
   outcomes.get(name) is some(:kept(own)) and own == group
+}
+
+pub spec fn is_mended_into<Item: Owned>(
+  outcomes: Map<Text, Outcome<Item>>,
+  name: Str,
+  group: GroupId,
+) -> Bool {
+  outcomes.get(name) is some(:mended(own, _, _)) and own == group
 }
 
 pub spec fn has_piece<Item: Owned>(
@@ -309,8 +452,8 @@ pub spec fn Hierarchy.is_inside(self, inner: Int, outer: Int) -> Bool {
   }
 }
 
-// The set with this name fares alike in both trees: it gives way to the same set or to none, and
-// has the same group or pieces.
+// The set with this name fares alike in both trees: it gives way to the same set or to none, is
+// corrected in the same way if at all, and has the same group or pieces.
 pub spec fn Hierarchy.agrees_with(self, other: Hierarchy<Item>, name: Str) -> Bool {
   @has_same_outcome(other, name) and @has_groups_of(other, name) and other.has_groups_of(self, name)
 }
@@ -320,6 +463,8 @@ pub spec fn Hierarchy.has_same_outcome(self, other: Hierarchy<Item>, name: Str) 
     (some(:kept(_)), some(:kept(_))) | (some(:empty), some(:empty)) => true
     (some(:split(_, a)), some(:split(_, b))) | (some(:set_aside(a)), some(:set_aside(b))) =>
       a.stronger == b.stronger
+    (some(:mended(_, ours, a)), some(:mended(_, theirs, b))) =>
+      a.stronger == b.stronger and ours.is_part_of(theirs) and theirs.is_part_of(ours)
     else => false
   }
 }

@@ -24,7 +24,7 @@ proof fn Hierarchy.owns_its_items(self, set: NamedSet<Item>, group: GroupId) {
   require @outcomes.get(set.name) is some(outcome) and @has_members_of(set, outcome)
   require @owns(set.name, group)
   claim group < @groups.size and every item: Item {
-    if @is_beneath(item, group) { set.items.has(item) }
+    if @is_beneath(item, group) { @places(set, item) }
   }
 }
 

@@ -27,7 +27,11 @@ spec fn has_groups<Item: Owned>(outcome: Outcome<Item>, group_count: Int) -> Boo
   }
 }
 
-// The two are the same but for `names` and `piece_of`.
+spec fn is_unlabeled<Item: Owned>(group: Group<Item>) -> Bool {
+  group.names.is_empty() and group.piece_of.is_empty() and group.mended.is_empty()
+}
+
+// The two are the same but for `names`, `piece_of` and `mended`.
 spec fn differs_in_labels<Item: Owned>(a: Group<Item>, b: Group<Item>) -> Bool {
   a.parent == b.parent
     and a.children == b.children
@@ -100,12 +104,16 @@ proof fn each_group_has_a_label<Item: Key + Copy + Owned>(
     any rank in 0..sets.size { placement.owns(layout.placements, rank, group) }
   }
 
-  claim every group in tree.groups { group.names.size + group.piece_of.size > 0 }
+  claim every group in tree.groups {
+    group.names.size + group.piece_of.size + group.mended.size > 0
+  }
 
   prove every id, group in tree.groups {
     every rank, position in catalog.ranking {
       if placement.owns(layout.placements, rank, id) {
-        group.names.has(sets[position].name) or group.piece_of.has(sets[position].name)
+        group.names.has(sets[position].name)
+          or group.piece_of.has(sets[position].name)
+          or group.mended.has(sets[position].name)
       }
     }
   }
@@ -125,28 +133,49 @@ proof fn known_if_in_a_set<Item: Key + Copy + Owned>(
   }
 }
 
-proof fn Hierarchy.placed_unless_set_aside(
+proof fn Hierarchy.placed_by_a_set(
   self,
   sets: [NamedSet<Item>],
   on_conflict: OnConflict,
   item: Item,
 ) {
-  require @arranges(sets, on_conflict) and @lists_strongest_first(sets)
-  require every group in @groups { group.names.size + group.piece_of.size > 0 }
+  require @accounts_for(sets, on_conflict) and @lists_strongest_first(sets)
+  require every group in @groups {
+    group.names.size + group.piece_of.size + group.mended.size > 0
+  }
+
   claim (@items.position(item) is some(number) and @forest.homes[number] is not none)
-    == any set in sets {
-      set.items.has(item) and @outcomes.get(set.name) is not some(:set_aside(_))
-    }
+    == any set in sets { @places(set, item) }
 
   if @items.position(item) is some(number) and @forest.homes[number] is some(home) {
     spec group = @groups[home]
-    spec name = if group.names.size > 0 { group.names[0] } else { group.piece_of[0] }
-    prove @owns(name, home) and @is_beneath(item, home)
-  } else {
-    prove every set in sets {
-      if set.items.has(item) { @outcomes.get(set.name) is some(:set_aside(_)) }
-    } by {
-      if @outcomes.get(set.name) is not some(:set_aside(_)) { @owns_each_item(set, item) }
+    spec name = if group.names.size > 0 {
+      group.names[0]
+    } else if group.piece_of.size > 0 {
+      group.piece_of[0]
+    } else {
+      group.mended[0]
     }
+
+    prove @owns(name, home) and @is_beneath(item, home)
+    if sets.first_where(set => set.name == name) is some(set) { @owns_its_items(set, home) }
+  } else {
+    prove every set in sets { not @places(set, item) } by {
+      if @places(set, item) { @owns_each_item(set, item) }
+    }
+  }
+}
+
+proof fn Hierarchy.nothing_mended(self, sets: [NamedSet<Item>], allowance: Int) {
+  require @mends(sets, allowance) and @lists_strongest_first(sets)
+  claim if allowance <= 0 {
+    @mends(sets, 0) and every group in @groups { group.mended.is_empty() }
+  }
+
+  prove every id, group in @groups {
+    if group.mended.size > 0 { allowance > 0 }
+  } by {
+    prove group.mended.has(group.mended[0]) and is_mended_into(@outcomes, group.mended[0], id)
+    prove any set in sets { set.name == group.mended[0] }
   }
 }

@@ -153,7 +153,7 @@ proof fn part_costs(count: Int, set: Set<Size>, inner: [Int], outer: [Int]) {
   if count > 0 { part_costs(count - 1, set, inner, outer) }
 }
 
-proof fn same_costs(count: Int, set: Set<Size>, a: [Int], b: [Int]) {
+pub proof fn same_costs(count: Int, set: Set<Size>, a: [Int], b: [Int]) {
   require are_same(count, a, b)
   claim additions(count, set, a) == additions(count, set, b)
     and drops(count, set, a) == drops(count, set, b)

@@ -40,6 +40,43 @@ spec fn is_reported<Item: Key + Copy + Owned>(
   }
 }
 
+// If the set at this rank was mended, its correction lists each item in which its group differs.
+spec fn is_corrected<Item: Key + Copy + Owned>(
+  outcomes: Map<Text, Outcome<Item>>,
+  sets: [NamedSet<Item>],
+  catalog: Catalog<Item>,
+  forest: Forest,
+  placements: [Placement],
+  rank: Int,
+) -> Bool {
+  position = catalog.ranking.get(rank) else return false
+  set = sets.get(position) else return false
+  given = catalog.members.get(rank) else return false
+  if placements.get(rank) is some(:mended(group, _)) {
+    outcomes.get(set.name) is some(:mended(_, correction, _))
+      and correction.leads_to(forest, group, given, catalog.items)
+  }
+}
+
+spec fn Correction.leads_to<Item: Key + Copy + Owned>(
+  self,
+  forest: Forest,
+  group: Int,
+  given: Set<Size>,
+  items: Set<Item>,
+) -> Bool {
+  every item: Item {
+    @added.count_of(item) == Int(
+      items.position(item) is some(number) and forest.holds(group, number) and not given.has(number)
+    )
+      and @dropped.count_of(item) == Int(
+        items.position(item) is some(number)
+          and given.has(number)
+          and not forest.holds(group, number)
+      )
+  }
+}
+
 spec fn is_assembled<Item: Key + Copy + Owned>(
   tree: Hierarchy<Item>,
   sets: [NamedSet<Item>],
@@ -53,6 +90,7 @@ spec fn is_assembled<Item: Key + Copy + Owned>(
     and identical(tree.forest, layout.forest)
     and every rank in 0..sets.size {
       is_reported(tree.outcomes, sets, catalog, layout.placements, rank)
+        and is_corrected(tree.outcomes, sets, catalog, layout.forest, layout.placements, rank)
     }
 }
 
@@ -229,7 +267,7 @@ proof fn cut_by_name<Item: Key + Copy + Owned>(
   }
 
   prove is_reported(tree.outcomes, sets, catalog, layout.placements, rank)
-  if layout.placements[rank] is :split(_, crossing) | :set_aside(crossing) {
+  if layout.placements[rank] is :mended(_, crossing) | :split(_, crossing) | :set_aside(crossing) {
     first_by_name(tree, sets, catalog, layout.placements, rank, crossing.stronger)
   }
 

@@ -8,7 +8,11 @@ proof fn Hierarchy.has_same_obstacles(self, other: Hierarchy<Item>, name: Str, i
 }
 
 // The sets that are stronger than one are those before it in the ranking.
-proof fn stronger_is_earlier<Item: Owned>(sets: [NamedSet<Item>], ranking: [Size], rank: Size) {
+internal proof fn stronger_is_earlier<Item: Owned>(
+  sets: [NamedSet<Item>],
+  ranking: [Size],
+  rank: Size,
+) {
   require is_ranking(ranking, sets) and rank < sets.size
   claim every position in 0..sets.size {
     is_stronger(sets, position, ranking[rank])
@@ -60,7 +64,7 @@ proof fn Hierarchy.outcome_by_rank(
   on_conflict: OnConflict,
   rank: Size,
 ) {
-  require @arranges(sets, on_conflict) and is_ranking(ranking, sets) and rank < sets.size
+  require @accounts_for(sets, on_conflict) and is_ranking(ranking, sets) and rank < sets.size
 
   spec set = sets[ranking[rank]]
   claim match @outcomes.get(set.name) {
@@ -86,10 +90,8 @@ proof fn Hierarchy.outcome_by_rank(
 }
 
 proof fn Hierarchy.owns_each_item(self, set: NamedSet<Item>, item: Item) {
-  require @outcomes.get(set.name) is some(outcome)
-    and @has_members_of(set, outcome)
-    and outcome is not :set_aside(_)
-  require set.items.has(item)
+  require @outcomes.get(set.name) is some(outcome) and @has_members_of(set, outcome)
+  require @places(set, item)
   claim any group: GroupId { @owns(set.name, group) and @is_beneath(item, group) }
 }
 
@@ -102,12 +104,14 @@ proof fn Hierarchy.cuts_the_same(
   other_position: Size,
   on_conflict: OnConflict,
 ) {
-  require @arranges(sets, on_conflict) and other.arranges(others, on_conflict)
+  require @accounts_for(sets, on_conflict) and other.accounts_for(others, on_conflict)
   require position < sets.size and other_position < others.size
 
   spec set = sets[position]
 
   require set.name == others[other_position].name and set.items == others[other_position].items
+  require @outcomes.get(set.name) is not some(:mended(_, _, _))
+    and other.outcomes.get(set.name) is not some(:mended(_, _, _))
   require if @outcomes.get(set.name) is some(:set_aside(_)) {
     other.outcomes.get(set.name) is some(:set_aside(_))
   }
@@ -156,6 +160,153 @@ proof fn Hierarchy.cuts_the_same(
   }
 }
 
+// A mended set's correction gives the items of its group, which crosses no other.
+proof fn Hierarchy.correction_fits(
+  self,
+  set: NamedSet<Item>,
+  group: GroupId,
+  correction: Correction<Item>,
+  conflict: Conflict<Item>,
+  name: Str,
+) {
+  require @has_members_of(set, :mended(group, correction, conflict))
+  claim not @is_in_way(name, correction.applied_to(set.items))
+
+  prove every item: Item {
+    correction.applied_to(set.items).has(item) == @is_beneath(item, group)
+  }
+
+  prove every rival: GroupId { not @crosses(rival, correction.applied_to(set.items)) } by {
+    @groups_never_cross(group, rival)
+  }
+}
+
+// The correction that a set got in this tree would fit in the other too.
+proof fn Hierarchy.mends_the_same(
+  self,
+  sets: [NamedSet<Item>],
+  ranking: [Size],
+  other: Hierarchy<Item>,
+  others: [NamedSet<Item>],
+  other_ranking: [Size],
+  on_conflict: OnConflict,
+  rank: Size,
+  allowance: Int,
+) {
+  require @accounts_for(sets, on_conflict) and other.accounts_for(others, on_conflict)
+  require @mends(sets, allowance) and other.mends(others, allowance)
+  require share_strongest(sets, ranking, others, other_ranking, rank + 1)
+  require every earlier in 0..rank { @has_groups_of(other, sets[ranking[earlier]].name) }
+
+  spec set = sets[ranking[rank]]
+  claim if @outcomes.get(set.name) is some(:mended(_, ours, _)) {
+    match other.outcomes.get(set.name) {
+      some(:mended(_, theirs, _)) => theirs.is_no_worse(ours, others)
+      some(:split(_, _) | :set_aside(_)) => false
+      else => true
+    }
+  }
+
+  if @outcomes.get(set.name) is some(:mended(group, ours, conflict)) {
+    spec twin = others[other_ranking[rank]]
+    prove twin.name == set.name and twin.items == set.items
+    prove every earlier in 0..rank {
+      not other.is_in_way(others[other_ranking[earlier]].name, ours.applied_to(twin.items))
+    } by {
+      @correction_fits(set, group, ours, conflict, sets[ranking[earlier]].name)
+      @has_same_obstacles(other, sets[ranking[earlier]].name, ours.applied_to(set.items))
+    }
+
+    stronger_is_earlier(others, other_ranking, rank)
+    prove other.is_mend(ours, others, other_ranking[rank])
+    prove ours.is_allowed(twin, allowance)
+    prove other.outcomes.get(twin.name) is some(outcome)
+      and other.was_mended_if_allowed(others, other_ranking[rank], outcome, allowance)
+  }
+}
+
+// The set at this rank has b, so the sets after it have no say in whether a is read first.
+proof fn read_by_rank<Item: Equal + Owned>(
+  sets: [NamedSet<Item>],
+  ranking: [Size],
+  rank: Size,
+  a: Item,
+  b: Item,
+) {
+  require is_ranking(ranking, sets) and rank < sets.size and sets[ranking[rank]].items.has(b)
+  require is_read_before(sets, a, b)
+  claim any first in 0..rank + 1 {
+    is_listed_before(sets[ranking[first]].items, a, b)
+      and every earlier in 0..first { not sets[ranking[earlier]].items.has(b) }
+  }
+}
+
+proof fn read_one_way<Item: Equal + Owned>(
+  sets: [NamedSet<Item>],
+  ranking: [Size],
+  others: [NamedSet<Item>],
+  other_ranking: [Size],
+  rank: Size,
+  a: Item,
+  b: Item,
+) {
+  require share_strongest(sets, ranking, others, other_ranking, rank + 1)
+  require sets[ranking[rank]].items.has(a) and sets[ranking[rank]].items.has(b)
+  claim not (is_read_before(sets, a, b) and is_read_before(others, b, a))
+
+  if is_read_before(sets, a, b) and is_read_before(others, b, a) {
+    read_by_rank(sets, ranking, rank, a, b)
+    read_by_rank(others, other_ranking, rank, b, a)
+  }
+}
+
+// Two corrections that are each no worse than the other make the same changes.
+proof fn Correction.ties_with_itself<Item: Equal + Owned>(
+  self,
+  other: Correction<Item>,
+  sets: [NamedSet<Item>],
+  ranking: [Size],
+  others: [NamedSet<Item>],
+  other_ranking: [Size],
+  rank: Size,
+) {
+  require share_strongest(sets, ranking, others, other_ranking, rank + 1)
+  require @is_no_worse(other, sets) and other.is_no_worse(self, others)
+  require every item: Item {
+    if @dropped.has(item) or other.dropped.has(item) { sets[ranking[rank]].items.has(item) }
+  }
+
+  claim @is_part_of(other) and other.is_part_of(self)
+
+  prove every a in other.dropped {
+    every b in @dropped {
+      not (is_read_before(sets, a, b) and is_read_before(others, b, a))
+    }
+  } by {
+    read_one_way(sets, ranking, others, other_ranking, rank, a, b)
+  }
+}
+
+proof fn Hierarchy.corrected_the_same(
+  self,
+  set: NamedSet<Item>,
+  other: Hierarchy<Item>,
+  twin: NamedSet<Item>,
+) {
+  require twin.name == set.name and twin.items == set.items and @has_same_outcome(other, set.name)
+  require @outcomes.get(set.name) is some(outcome)
+    and outcome is :mended(_, _, _)
+    and @has_members_of(set, outcome)
+  require other.outcomes.get(set.name) is some(outcome) and other.has_members_of(twin, outcome)
+  claim @has_groups_of(other, set.name) and other.has_groups_of(self, set.name)
+
+  if @outcomes.get(set.name) is some(:mended(ours, _, _))
+      and other.outcomes.get(set.name) is some(:mended(theirs, _, _)) {
+    prove every item: Item { @is_beneath(item, ours) == other.is_beneath(item, theirs) }
+    prove @owns(set.name, ours) and other.owns(set.name, theirs)
+  }
+}
+
 proof fn Hierarchy.next_agrees(
   self,
   sets: [NamedSet<Item>],
@@ -165,8 +316,10 @@ proof fn Hierarchy.next_agrees(
   other_ranking: [Size],
   on_conflict: OnConflict,
   rank: Size,
+  allowance: Int,
 ) {
-  require @arranges(sets, on_conflict) and other.arranges(others, on_conflict)
+  require @accounts_for(sets, on_conflict) and other.accounts_for(others, on_conflict)
+  require @mends(sets, allowance) and other.mends(others, allowance)
   require share_strongest(sets, ranking, others, other_ranking, rank + 1)
   require every earlier in 0..rank { @agrees_with(other, sets[ranking[earlier]].name) }
   claim @agrees_with(other, sets[ranking[rank]].name)
@@ -184,6 +337,14 @@ proof fn Hierarchy.next_agrees(
   prove @has_same_outcome(other, set.name) by {
     @outcome_by_rank(sets, ranking, on_conflict, rank)
     other.outcome_by_rank(others, other_ranking, on_conflict, rank)
+    @mends_the_same(sets, ranking, other, others, other_ranking, on_conflict, rank, allowance)
+    other.mends_the_same(others, other_ranking, self, sets, ranking, on_conflict, rank, allowance)
+    if @outcomes.get(set.name) is some(:mended(_, ours, _))
+        and other.outcomes.get(set.name) is some(:mended(_, theirs, _)) {
+      prove @has_members_of(set, @outcomes[set.name])
+        and other.has_members_of(others[other_ranking[rank]], other.outcomes[set.name])
+      ours.ties_with_itself(theirs, sets, ranking, others, other_ranking, rank)
+    }
   }
 
   prove every a: Item {
@@ -195,6 +356,10 @@ proof fn Hierarchy.next_agrees(
     other.parts_the_same(others, other_ranking, self, sets, ranking, rank, a, b)
   }
 
-  @cuts_the_same(sets, ranking[rank], other, others, other_ranking[rank], on_conflict)
-  other.cuts_the_same(others, other_ranking[rank], self, sets, ranking[rank], on_conflict)
+  if @outcomes.get(set.name) is some(:mended(_, _, _)) {
+    @corrected_the_same(set, other, others[other_ranking[rank]])
+  } else {
+    @cuts_the_same(sets, ranking[rank], other, others, other_ranking[rank], on_conflict)
+    other.cuts_the_same(others, other_ranking[rank], self, sets, ranking[rank], on_conflict)
+  }
 }
