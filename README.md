@@ -1,7 +1,7 @@
 # hierarchy
 Tags, mailing lists and saved selections often hide a hierarchy that nobody wrote down. This Stet package finds it. Give it named sets of any items, and it nests each set under the smallest one that contains it, merges identical sets, and places each item at its deepest group.
 
-Two sets *cross* if they share an item and each has one that the other lacks. No tree can hold both, so the weaker is set aside or split into pieces that fit, and you get three items that show why.
+Two sets *cross* if they share an item and each has one that the other lacks. No tree can hold both, so the weaker is set aside or split into pieces that fit, and you get three items that show why. If it nearly fits, it can be mended instead, and you're told which memberships to correct.
 
 ## Using it
 Add it to your project with `stet add PATH_TO_THIS_FOLDER local/hierarchy`.
@@ -22,6 +22,7 @@ fn main() {
 
   match tree.outcomes["launch"] {
     :kept(group) => Console.print("launch has {tree.members(group).join(", ")}")
+    :mended(_, correction, _) => Console.print("launch dropped {correction.dropped.join(", ")}")
     :split(pieces, conflict) => Console.print("{conflict.stronger} cut launch in {pieces.size}")
     :set_aside(conflict) => Console.print("launch gave way to {conflict.stronger}")
     :empty => Console.print("launch has no members")
@@ -43,33 +44,77 @@ demo/main.stet is a longer example. An item can be anything that can be a Map's 
 |-|-|
 | `arrange(sets)` | A `Hierarchy`. A set that crosses a stronger one in the tree is set aside. |
 | `arrange(sets, :split)` | The same, but such a set is cut into the fewest pieces that fit. |
+| `arrange(sets, allowance: 10)`, `arrange(sets, :split, 10)` | The same, but such a set is mended if that takes changes to at most 10% of its size. |
 | `all_conflicts(sets)` | A `Conflict` for every pair of sets that cross, whether or not either is kept. |
 | `tree.outcomes[name]` | What became of a set. Its conflict is with the strongest set that was in its way. |
-| `tree.roots`, `tree.groups[id]` | The tree. A `Group` has `names`, `piece_of`, `parent`, `children`, its own `items`, and a `size` that counts all that's beneath it. |
+| `tree.roots`, `tree.groups[id]` | The tree. A `Group` has `names`, `piece_of`, `mended`, `parent`, `children`, its own `items`, and a `size` that counts all that's beneath it. |
 | `tree.members(id)` | All the items beneath a group. |
 | `tree.group_of(item)` | The item's deepest group, or none. |
-| `tree.unplaced` | The items that are only in sets that were set aside. |
+| `tree.unplaced` | The items that are in no group, since each set that had them was set aside or dropped them. |
 | `tree.outline()` | The tree as text, for a person to read. |
 
 A `Conflict` has the names `stronger` and `weaker`, and the items `in_both`, `only_in_stronger` and `only_in_weaker`. `arrange` and `all_conflicts` fail with `DuplicateName` if two sets have the same name.
 
+## Mending stale sets
+One wrong entry can make a set cross another. Pass an `allowance`, which is a whole-number percentage, to have such sets mended:
+
+```stet
+import local/hierarchy { NamedSet }
+
+fn main() {
+  lists: List<NamedSet<Text>> = [
+    NamedSet { name: "eng", items: ["ann", "bo", "cy", "di"] },
+    NamedSet { name: "web", items: ["ann", "bo", "cy", "zed"] },
+  ]
+
+  tree = hierarchy.arrange(lists, allowance: 25)
+  Console.print(tree.outline())
+
+  for name, outcome in tree.outcomes {
+    if outcome is :mended(_, correction, _) {
+      for item in correction.added { Console.print("Add {item} to {name}") }
+      for item in correction.dropped { Console.print("Take {item} out of {name}") }
+    }
+  }
+}
+```
+```text
+eng: di
+  mended web: ann, bo, cy
+! Mended (dropped zed) because web crosses eng: ann is in both, zed only in web, and di only in eng
+! In no group: zed
+
+Take zed out of web
+```
+A set's *mend* is the fewest changes, each adding or dropping one item, after which it crosses no stronger set's group or piece. Of equally small mends, it's the one with the fewest additions. If some still tie, it's the one that keeps the earliest of the set's items on which they differ, reading all the sets strongest first, each in its given order.
+
+The set is mended if its changes times 100 are at most the allowance times its number of distinct items. Otherwise it's set aside or split, unaltered. An allowance of 0 or less mends nothing, and it's 0 if you leave it out. One of 100 or more mends every set that has to give way.
+
+The outcome is `:mended(group, correction, conflict)`. The `Correction` has the items `added`, and those `dropped` in the set's own order. The conflict is about the sets as you passed them. A mended group is as strong as its set, so weaker sets give way to it.
+
+Stronger sets are taken to be right. If the stale entry is in the stronger of two sets, it's the weaker that gets corrected to match, so give the lists that you trust a higher priority.
+
 ## Speed
 Placing a set takes time in proportion to its size. If it crosses others, each of its pieces also costs up to the tree's depth. A million memberships take about a second, and 300,000 small sets need some 350 MB.
+
+Mending a million memberships with 1% stale takes about as long as splitting them, or up to about twice as long if they're nested a thousand deep.
 
 When few pairs cross, `all_conflicts` takes about as long as `arrange`, however many sets are nested or identical. It slows down as more do. At worst, the cost of each membership grows with the square root of the number of conflicts. So 300,000 sets of one item, inside 100 large sets that all cross, take about 4 s. When most sets cross each other, the answer itself grows with the square of their number. Finding a conflict's three items can take a pass over all that the two sets share, but seldom does for near copies: a thousand of those, with a thousand items each, take about 2 s.
 
 ## What's proved
-A set is *in the way* of a weaker one if its group, or one of its pieces, crosses that set.
+A set is *in the way* of a weaker one if its group, mended or not, or one of its pieces, crosses that set.
 
 - The items beneath a kept set's group are exactly its members. So are those beneath a split set's pieces, each in one piece.
-- A set with members is kept whole exactly if no stronger set is in its way. Otherwise it's split or set aside, whichever you asked for, and its conflict is with the strongest set in its way.
+- The items beneath a mended set's group are exactly its members, plus those reported added, less those reported dropped. Neither list repeats an item, or has one that makes no change.
+- A set with members is kept whole exactly if no stronger set is in its way. Otherwise it's mended if the allowance covers any mend that fits, or else split or set aside, whichever you asked for. Its conflict is with the strongest set in its way.
+- No mend exceeds the allowance, and no smaller one would fit. Ties are settled as described above.
 - Two items of a split set are in different pieces exactly if a stronger set's group or piece crosses the set and has just one of them. No cut into fewer pieces would fit with the stronger sets.
-- Adding, removing or changing weaker sets has no effect on whether a set is kept, which set it gives way to, or which items are in each of its pieces.
+- Adding, removing or changing weaker sets has no effect on whether a set is kept or mended, which set it gives way to, which items it adds and drops, or which items are in each of its pieces.
 - Every conflict names one item in both sets and one that's in each alone, by the sets as you gave them.
 - `all_conflicts` has each pair that crosses once, and no other.
 - A group's parent is the smallest group that contains it, an item is listed at the deepest group that has it, and no two groups have the same members. `roots`, `children` and the items that `members` returns agree with that. `group_of` gives the group that lists an item, or none if no group does.
-- `outcomes` has your sets and no others. A group's `names` are the sets that were kept as it, and its `piece_of` are those that have it as a piece. All three list each set once, strongest first. Every group has members, and at least one such label.
-- `unplaced` has each item whose sets were all set aside, once, and no other.
+- `outcomes` has your sets and no others. A group's `names` are the sets that were kept as it, its `piece_of` are those that have it as a piece, and its `mended` are those that were mended into it. All four list each set once, strongest first. Every group has members, and at least one such label.
+- `unplaced` has each of your items that's in no group, once, and no other. Those are the ones whose sets were all set aside or dropped them.
 - `arrange` and `all_conflicts` always end, and fail exactly if a name is repeated. Given enough memory they don't panic, and nor do `group_of` and `members`.
 
 The claims are on `Hierarchy`, `arrange`, `all_conflicts`, `group_of` and `members`, and in laws.stet. rules.stet defines their terms. The work on sets is proved for any items, since it's done on their numbers. Numbering them, turning them back and the laws are proved for Int, Text and a record. Other types of item run the same code. Your program's release proves some of the inner claims again for the types that it uses, but not the whole list above. The proofs assume that Stet's own lists, maps, sets and sorts work as they claim to.
@@ -83,10 +128,16 @@ The package's indexes keep their guards, so a program that says `must not panic`
 These are compared with a plain model, on generated sets of up to 8 items and of up to 48, and on every choice of three sets drawn from four items:
 - Groups, roots and children are listed strongest first, and `all_conflicts` is ordered by its weaker set and then by its stronger one.
 - A group's `size` is right, and `roots`, `children`, `items` and `members` list nothing twice.
+- A correction's dropped items are in the set's own order.
 - The outline has a line for each group, in its place, and a note for each set that wasn't kept.
 
 Generated names and items check that a line break or a control character in one can't start a new line in the outline, or in the text of a conflict or a `DuplicateName`.
 
-Generated sets also check that taking out lower-priority sets leaves the others with the same group ids, and the same three items in their conflicts. The wording of the outline and of a conflict, and the name in a `DuplicateName`, are checked on examples.
+Generated sets also check these:
+- Taking out lower-priority sets leaves the others with the same group ids, the same three items in their conflicts, and their corrections in the same order.
+- Sets with the same members fare alike.
+- If you make the reported corrections and arrange again in the same way, the groups have the same members, and every corrected set is kept whole.
 
-Nothing about speed or memory is proved, nor that `members` and `outline` end. test/large.stet runs about a million memberships in each of 14 awkward shapes. In three of those few pairs cross, and it fails if `all_conflicts` takes much longer than `arrange`. Five are near copies, and it fails if they take much longer than sets that share one item.
+The wording of the outline and of a conflict, and the name in a `DuplicateName`, are checked on examples.
+
+Nothing about speed or memory is proved, nor that `members` and `outline` end. test/large.stet runs about a million memberships in each of 20 awkward shapes. In three of those few pairs cross, and it fails if `all_conflicts` takes much longer than `arrange`. Five are near copies, and it fails if they take much longer than sets that share one item. Six are mended, and it fails if that takes much longer than splitting them.

@@ -25,6 +25,9 @@ fn main() {
     }
   }
 
-  Console.print("\nEvery pair that crosses:")
+  Console.print("\nMending those that are one change in three from fitting:")
+  Console.print(hierarchy.arrange(lists, allowance: 34).outline())
+
+  Console.print("Every pair that crosses:")
   for conflict in hierarchy.all_conflicts(lists) { Console.print("{conflict}") }
 }
