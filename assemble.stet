@@ -158,6 +158,7 @@ fn label_pieces<Item: Owned>(edit groups: [Group<Item>], pieces: [GroupId], name
   }
 
   for at, piece in pieces {
+    // Only the pieces so far have gained the name.
     invariant every id, group in old groups {
       differs_in_labels(groups[id], group)
         and groups[id].names == group.names

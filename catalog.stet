@@ -114,6 +114,8 @@ fn number<Item: Key + Copy + Owned>(edit known: Set<Item>, items: [Item]) -> Set
   var numbers = Set<Size>()
   for at, item in items {
     invariant is_numbering(numbers, items[..at], known)
+
+    // New items are numbered in the order that they're met, which settles ties between mends.
     invariant are_in_listed_order(known, old known.size, items)
     invariant every position in old known.size..known.size {
       items[..at].has(known.key_at(position))

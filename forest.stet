@@ -309,15 +309,8 @@ pub fn Forest.members(self) -> List<List<Size>> {
 
   var members = List.filled(@groups.size, List<Size>())
   for item, home in @homes {
-    invariant members.size == @groups.size and every group, listed in members {
-      every done: Size {
-        listed.count_of(done) == Int(done < item and @holds(group, done))
-      }
-    }
-
     var place = copy home
     while place is some(group) {
-      invariant @is_place(place) and members.size == @groups.size
       invariant every id in 0..@groups.size {
         if is_within(@groups, place, id) { @holds(id, item) }
       }

@@ -119,7 +119,6 @@ pub fn mend_within(forest: Forest, set: Set<Size>, allowance: Int) -> Mend? {
 
   if allowance <= 0 { return none }
   mend = best_mend(forest, set)
-  proof rest_are_farther(forest, set, mend.items(forest), allowance)
 
   // Any one item fits, so a mend always has fewer changes than the set has items.
   if allowance >= 100 or mend.changes * 100 <= allowance * set.size { mend } else { none }
@@ -166,7 +165,6 @@ fn best_mend(forest: Forest, set: Set<Size>) -> Mend {
   }
 
   place = tallies.key_at(best)
-  proof first_is_closest(tallies, forest, set, place)
   piece = piece_under(place, forest, set, groups, tallies)
   mend = Mend { place, piece, changes: tallies[place].changes(set) }
   proof first_is_best(tallies, forest, set, mend)

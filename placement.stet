@@ -207,6 +207,8 @@ pub fn lay_out(
 
     invariant are_first_owners(makers, placements)
     invariant every done in 0..rank { is_forced(forest, placements, done, sets[done]) }
+
+    // Later groups are weaker sets', so they have no bearing on an earlier mend.
     invariant every done in 0..rank {
       is_mended_if_allowed(forest, placements, done, sets[done], allowance)
     }

@@ -23,21 +23,11 @@ proof fn counted_once<Item: Key + Copy + Owned>(known: Set<Item>, items: [Item])
   if items.last() is some(last) {
     spec earlier = items[..items.size - 1]
     counted_once(known, earlier)
-    prove items == earlier + [last]
-    prove every item: Item {
-      items.count_of(item) == earlier.count_of(item) + Int(item == last)
-    }
 
     if known.position(last) is some(at) {
       count_differs_at(
         range_list(0, known.size),
         at,
-        number => is_listed(known, earlier, number),
-        number => is_listed(known, items, number),
-      )
-    } else {
-      count_same(
-        range_list(0, known.size),
         number => is_listed(known, earlier, number),
         number => is_listed(known, items, number),
       )
@@ -55,11 +45,6 @@ proof fn size_by_number<Item: Key + Copy + Owned>(
 
   counted_once(known, items)
   mend.size_is_count(known.size, given)
-  count_same(
-    range_list(0, known.size),
-    number => is_listed(known, items, number),
-    number => is_in(given, number),
-  )
 }
 
 // These are the numbers of the known items that the set has after the correction.
@@ -92,11 +77,6 @@ proof fn Correction.lists_its_changes<Item: Key + Copy + Owned>(
     known.size,
     number => numbers.has(number) and not is_in(given, number),
     number => is_listed(known, @added, number),
-  )
-  count_part(
-    known.size,
-    number => is_in(given, number) and not numbers.has(number),
-    number => is_listed(known, @dropped, number),
   )
 }
 
@@ -220,19 +200,7 @@ proof fn fits_by_number<Item: Key + Copy + Owned>(
       }
     }
   } by {
-    prove is_stronger(sets, catalog.ranking[stronger], catalog.ranking[rank])
-    prove not tree.is_in_way(sets[catalog.ranking[stronger]].name, other.applied_to(items))
     prove not tree.crosses(group, other.applied_to(items))
-    tree.crossed_by_name(group, other.applied_to(items), numbers)
-  }
-}
-
-proof fn Hierarchy.crossed_by_name(self, group: GroupId, items: [Item], numbers: [Int]) {
-  require every number in 0..@items.size { numbers.has(number) == items.has(@items.key_at(number)) }
-  claim if mend.is_crossed(@forest, group, numbers) { @crosses(group, items) }
-
-  prove every number in 0..@items.size {
-    @is_beneath(@items.key_at(number), group) == @forest.holds(group, number)
   }
 }
 
@@ -275,15 +243,12 @@ proof fn mend_by_name<Item: Key + Copy + Owned>(
   spec set = sets[position]
   spec given = catalog.members[rank]
   spec known = catalog.items
-  prove is_reported(tree.outcomes, sets, catalog, layout.placements, rank)
   prove is_corrected(tree.outcomes, sets, catalog, layout.forest, layout.placements, rank)
-  prove known.size == layout.forest.homes.size
   size_by_number(known, set.items, given)
   if layout.placements[rank] is :mended(group, _)
       and tree.outcomes.get(set.name) is some(:mended(_, correction, _)) {
     spec ours = beneath(layout.forest, group)
     correction.lists_no_more(layout.forest, group, given, known)
-    prove correction.is_allowed(set, allowance)
     prove every other: Correction<Item> {
       if tree.is_mend(other, sets, position) { correction.is_no_worse(other, sets) }
     } by {
@@ -298,7 +263,6 @@ proof fn mend_by_name<Item: Key + Copy + Owned>(
       spec theirs = other.numbers(set.items, known)
       fits_by_number(tree, sets, catalog, layout, rank, other, theirs)
       other.lists_its_changes(set.items, known, given, theirs)
-      prove not mend.is_allowed(mend.distance(known.size, given, theirs), given.size, allowance)
     }
   }
 }

@@ -176,6 +176,5 @@ proof fn Hierarchy.nothing_mended(self, sets: [NamedSet<Item>], allowance: Int) 
     if group.mended.size > 0 { allowance > 0 }
   } by {
     prove group.mended.has(group.mended[0]) and is_mended_into(@outcomes, group.mended[0], id)
-    prove any set in sets { set.name == group.mended[0] }
   }
 }

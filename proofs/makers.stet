@@ -85,8 +85,6 @@ proof fn keeps_standing_for(before: Forest, after: Forest, group: Size, maker: S
     prove every older in 0..before.groups.size {
       after.crosses(older, set) == before.crosses(older, set)
     }
-
-    crosses_maker(before, group, maker, set)
   }
 }
 
@@ -156,12 +154,6 @@ proof fn grafted_items(before: Forest, after: Forest, mend: Mend, group: Size) {
   require after.extends(before)
     and every item: Size { after.holds(group, item) == before.covers(mend.piece, item) }
   claim identical(beneath(after, group), mend.items(before))
-
-  filter_same(
-    range_list(0, before.homes.size),
-    item => after.holds(group, item),
-    item => before.covers(mend.piece, item),
-  )
 }
 
 // A group's maker is the first set that owns it, and older groups have earlier makers.
@@ -311,27 +303,14 @@ proof fn stays_mended(
 
   prove every other: List<Int> {
     if fits_stronger(after, placements, rank, other) { fits_stronger(before, earlier, rank, other) }
-  } by {
-    crossed_as_before(before, after, other)
-    prove every stronger in 0..rank {
-      every group: Size {
-        if owns(earlier, stronger, group) {
-          owns(placements, stronger, group) and group < before.groups.size
-        }
-      }
-    }
   }
 
-  prove placements[rank] == earlier[rank]
-
   if earlier[rank] is :mended(group, _) {
-    prove owns(earlier, rank, group)
     filter_same(
       range_list(0, before.homes.size),
       item => after.holds(group, item),
       item => before.holds(group, item),
     )
-    prove identical(beneath(after, group), beneath(before, group))
   }
 }
 
@@ -366,7 +345,5 @@ proof fn new_is_mended(
 
   prove every other: List<Int> {
     if fits_stronger(after, placements, rank, other) { fits(before, other) }
-  } by {
-    crossed_as_before(before, after, other)
   }
 }

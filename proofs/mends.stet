@@ -77,8 +77,6 @@ proof fn one_child(forest: Forest, child: Size, item: Int) {
     if forest.groups[other].parent == parent and forest.holds(other, item) { other == child }
   } by {
     forest.never_cross(child, other)
-    within_is_smaller(forest.groups, parent, other)
-    within_is_smaller(forest.groups, parent, child)
   }
 
   within_is_smaller(forest.groups, forest.homes[item], child)
@@ -107,11 +105,7 @@ proof fn under_a_root(forest: Forest, group: Size) {
     forest.groups[root].parent is none and is_within(forest.groups, group, root)
   }
 
-  if forest.groups[group].parent is some(parent) {
-    under_a_root(forest, parent)
-  } else {
-    prove is_within(forest.groups, group, group)
-  }
+  if forest.groups[group].parent is some(parent) { under_a_root(forest, parent) }
 }
 
 // What it costs to take in the items of a block.
@@ -157,8 +151,6 @@ pub proof fn same_costs(count: Int, set: Set<Size>, a: [Int], b: [Int]) {
   require are_same(count, a, b)
   claim additions(count, set, a) == additions(count, set, b)
     and drops(count, set, a) == drops(count, set, b)
-
-  part_costs(count, set, a, b)
 }
 
 spec fn differences(count: Int, a: [Int], b: [Int]) -> Int {
@@ -199,11 +191,7 @@ proof fn step_by_item(
 
   prove best.has(item) == is_in(set, item)
   prove are_under(forest, place, next)
-  if items.has(item) {
-    part_costs(count, set, next, items)
-  } else {
-    part_costs(count, set, items, next)
-  }
+  if not items.has(item) { part_costs(count, set, items, next) }
 
   count_part(
     count,
@@ -300,7 +288,6 @@ proof fn wanted_is_closest(forest: Forest, set: Set<Size>, place: Size?, items: 
         spec next = those(count, other => items.has(other) != forest.holds(child, other))
         step_by_child(forest, set, place, items, item, child, next)
         wanted_is_closest(forest, set, place, next)
-        if are_same(count, best, next) { same_costs(count, set, best, next) }
       }
     }
   }
@@ -431,24 +418,4 @@ pub proof fn none_is_closer(forest: Forest, set: Set<Size>, mend: [Int], other: 
   require is_best(forest, set, mend) and fits(forest, other) and other.size <= forest.homes.size
   require every item in other { 0 <= item < forest.homes.size }
   claim not is_closer(forest.homes.size, set, other, mend)
-
-  prove is_no_worse(forest.homes.size, set, mend, other)
-
-  if are_same(forest.homes.size, mend, other) { same_costs(forest.homes.size, set, mend, other) }
-}
-
-proof fn rest_are_farther(forest: Forest, set: Set<Size>, mend: [Int], allowance: Int) {
-  spec count = forest.homes.size
-
-  require is_best(forest, set, mend)
-
-  claim is_allowed(distance(count, set, mend), set.size, allowance)
-    or is_past_mending(forest, set, allowance)
-
-  prove every other: List<Int> {
-    if fits(forest, other) { distance(count, set, mend) <= distance(count, set, other) }
-  } by {
-    prove is_no_worse(count, set, mend, other)
-    if are_same(count, mend, other) { same_costs(count, set, mend, other) }
-  }
 }

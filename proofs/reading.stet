@@ -54,8 +54,6 @@ proof fn read_at<Item: Key + Owned>(
     and is_listed_before(sets[ranking[rank]].items, a, b)
   require every earlier in 0..rank { not sets[ranking[earlier]].items.has(b) }
   claim is_read_before(sets, a, b)
-
-  hierarchy.stronger_is_earlier(sets, ranking, rank)
 }
 
 // `members` has the numbers of the sets before the one that has just been read.
@@ -87,10 +85,7 @@ proof fn one_more_read<Item: Key + Owned>(
     spec b = known.key_at(later)
     prove not before.has(b)
     prove every done in 0..rank { not sets[ranking[done]].items.has(b) }
-    if lower >= before.size {
-      read_at(sets, ranking, rank, a, b)
-    } else if members.find_where(numbers => numbers.has(lower)) is some(done) {
-      prove sets[ranking[done]].items.has(a)
+    if lower < before.size and members.find_where(numbers => numbers.has(lower)) is some(done) {
       read_at(sets, ranking, done, a, b)
     }
   }

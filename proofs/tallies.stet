@@ -210,12 +210,6 @@ proof fn item_counted(
   claim are_tallies(next, forest, set, after)
 
   count_differs_at(range_list(0, forest.homes.size), item, other => false, other => other == item)
-  count_differs_at(
-    range_list(0, forest.homes.size),
-    item,
-    other => false,
-    other => is_in(set, other) and other == item,
-  )
   prove tally_at(next, home).is_at(forest, set, home, after) by {
     tally_grows(
       tally_at(tallies, home),
@@ -271,7 +265,6 @@ proof fn group_counted(
       one_child(forest, group, item)
     }
 
-    prove is_mostly_in(forest, set, group) == (2 * held.count > node.size)
     tally_grows(
       tally_at(tallies, node.parent),
       tally_at(next, node.parent),
@@ -385,11 +378,6 @@ pub proof fn size_is_count(count: Size, set: Set<Size>) {
   claim set.size == range_list(0, count).count(item => is_in(set, item))
 
   counts_listed(count, set, set.size)
-  count_same(
-    range_list(0, count),
-    item => is_among_first(set, set.size, item),
-    item => is_in(set, item),
-  )
 }
 
 spec fn is_among_first(set: Set<Size>, first: Int, item: Int) -> Bool {
@@ -417,15 +405,6 @@ proof fn mostly_is_reached(forest: Forest, set: Set<Size>, group: Size) {
   claim if is_mostly_in(forest, set, group) { is_reached(forest, set, group) }
 
   size_is_count(forest.homes.size, set)
-  count_part(
-    forest.homes.size,
-    item => is_in(set, item) and forest.holds(group, item),
-    item => is_in(set, item),
-  )
-  count_range(
-    range_list(0, forest.homes.size),
-    item => is_in(set, item) and forest.holds(group, item),
-  )
 }
 
 // The tally says how far these items are from the set, and the first of its own that they keep.
@@ -485,8 +464,6 @@ proof fn all_counted(tallies: Tallies, forest: Forest, set: Set<Size>, counted: 
   prove every place: Size? {
     tally_at(tallies, place).measures(count, set, wanted(forest, set, place))
   } by {
-    prove tally_at(tallies, place).is_at(forest, set, place, counted)
-    tally_is_small(tally_at(tallies, place), forest, set, place, counted)
     size_is_count(count, set)
     prove every item in 0..count {
       wanted(forest, set, place).has(item) == counted.is_taken(forest, set, place, item)
@@ -508,7 +485,6 @@ proof fn all_counted(tallies: Tallies, forest: Forest, set: Set<Size>, counted: 
     }
   } by {
     held_is_complete(tallies, forest, set, counted, group)
-    tally_is_small(tally_at(tallies, group), forest, set, group, counted)
   }
 }
 
@@ -564,18 +540,14 @@ proof fn first_is_closest(tallies: Tallies, forest: Forest, set: Set<Size>, plac
         })
     }
   } by {
-    something_is_kept(tallies, forest, set)
     spec under = place_of(forest, other, none)
     spec rival = wanted(forest, set, under)
     wanted_is_closest(forest, set, under, other)
     if are_same(count, rival, other) { same_costs(count, set, rival, other) }
     prove tally_at(tallies, under).measures(count, set, rival)
-    prove tally_at(tallies, place).measures(count, set, best)
-    prove tallies[place].is_first(tally_at(tallies, under))
   }
 
   something_is_kept(tallies, forest, set)
-  prove tally_at(tallies, place).measures(count, set, best)
 }
 
 proof fn first_is_best(tallies: Tallies, forest: Forest, set: Set<Size>, mend: Mend) {
@@ -597,12 +569,7 @@ proof fn first_is_best(tallies: Tallies, forest: Forest, set: Set<Size>, mend: M
   same_costs(count, set, items, wanted(forest, set, mend.place))
   prove tally.kept.count > 0
   spec first = tally.kept.first
-  prove 0 <= first < count
-    and is_in(set, first)
-    and items.has(first)
-    and forest.covers(mend.piece, first)
   piece_fits(forest, mend.place, mend.piece, items)
-  prove is_closest(forest, set, items)
   prove every other: List<Int> {
     if fits(forest, other) { is_no_worse(count, set, items, other) }
   } by {

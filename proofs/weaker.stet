@@ -8,11 +8,7 @@ proof fn Hierarchy.has_same_obstacles(self, other: Hierarchy<Item>, name: Str, i
 }
 
 // The sets that are stronger than one are those before it in the ranking.
-internal proof fn stronger_is_earlier<Item: Owned>(
-  sets: [NamedSet<Item>],
-  ranking: [Size],
-  rank: Size,
-) {
+proof fn stronger_is_earlier<Item: Owned>(sets: [NamedSet<Item>], ranking: [Size], rank: Size) {
   require is_ranking(ranking, sets) and rank < sets.size
   claim every position in 0..sets.size {
     is_stronger(sets, position, ranking[rank])
@@ -209,7 +205,6 @@ proof fn Hierarchy.mends_the_same(
 
   if @outcomes.get(set.name) is some(:mended(group, ours, conflict)) {
     spec twin = others[other_ranking[rank]]
-    prove twin.name == set.name and twin.items == set.items
     prove every earlier in 0..rank {
       not other.is_in_way(others[other_ranking[earlier]].name, ours.applied_to(twin.items))
     } by {
@@ -220,43 +215,6 @@ proof fn Hierarchy.mends_the_same(
     stronger_is_earlier(others, other_ranking, rank)
     prove other.is_mend(ours, others, other_ranking[rank])
     prove ours.is_allowed(twin, allowance)
-    prove other.outcomes.get(twin.name) is some(outcome)
-      and other.was_mended_if_allowed(others, other_ranking[rank], outcome, allowance)
-  }
-}
-
-// The set at this rank has b, so the sets after it have no say in whether a is read first.
-proof fn read_by_rank<Item: Equal + Owned>(
-  sets: [NamedSet<Item>],
-  ranking: [Size],
-  rank: Size,
-  a: Item,
-  b: Item,
-) {
-  require is_ranking(ranking, sets) and rank < sets.size and sets[ranking[rank]].items.has(b)
-  require is_read_before(sets, a, b)
-  claim any first in 0..rank + 1 {
-    is_listed_before(sets[ranking[first]].items, a, b)
-      and every earlier in 0..first { not sets[ranking[earlier]].items.has(b) }
-  }
-}
-
-proof fn read_one_way<Item: Equal + Owned>(
-  sets: [NamedSet<Item>],
-  ranking: [Size],
-  others: [NamedSet<Item>],
-  other_ranking: [Size],
-  rank: Size,
-  a: Item,
-  b: Item,
-) {
-  require share_strongest(sets, ranking, others, other_ranking, rank + 1)
-  require sets[ranking[rank]].items.has(a) and sets[ranking[rank]].items.has(b)
-  claim not (is_read_before(sets, a, b) and is_read_before(others, b, a))
-
-  if is_read_before(sets, a, b) and is_read_before(others, b, a) {
-    read_by_rank(sets, ranking, rank, a, b)
-    read_by_rank(others, other_ranking, rank, b, a)
   }
 }
 
@@ -282,8 +240,6 @@ proof fn Correction.ties_with_itself<Item: Equal + Owned>(
     every b in @dropped {
       not (is_read_before(sets, a, b) and is_read_before(others, b, a))
     }
-  } by {
-    read_one_way(sets, ranking, others, other_ranking, rank, a, b)
   }
 }
 
@@ -303,7 +259,6 @@ proof fn Hierarchy.corrected_the_same(
   if @outcomes.get(set.name) is some(:mended(ours, _, _))
       and other.outcomes.get(set.name) is some(:mended(theirs, _, _)) {
     prove every item: Item { @is_beneath(item, ours) == other.is_beneath(item, theirs) }
-    prove @owns(set.name, ours) and other.owns(set.name, theirs)
   }
 }
 
