@@ -2,6 +2,7 @@
 
 ## Open questions
 - **Can an added item settle a tie between two mends?** The rule is to take the one that "keeps the earliest item on which they differ". We say that a mend can only keep the set's own items, so the items that it would add are passed over, however early they're read.
+- **May `Group` gain a field, if callers need change nothing?** We say yes, since each group has to list its mended sets. `mended` has a default, so code that builds or reads a `Group` still compiles. But a pattern that names every field of one now has to end with `..`.
 
 ## Rules that must always hold
 1. The items beneath a kept set's group are exactly its members. The items beneath a split set's pieces are exactly its members too, each in one piece.

@@ -97,7 +97,7 @@ Stronger sets are taken to be right. If the stale entry is in the stronger of tw
 ## Speed
 Placing a set takes time in proportion to its size. If it crosses others, each of its pieces also costs up to the tree's depth. A million memberships take about a second, and 300,000 small sets need some 350 MB.
 
-Mending a million memberships with 1% stale takes about as long as splitting them, or up to about twice as long if they're nested a thousand deep.
+Mending a million memberships with 1% stale takes well under a second. That's about as long as splitting them, or up to twice as long, as when they're nested a thousand deep.
 
 When few pairs cross, `all_conflicts` takes about as long as `arrange`, however many sets are nested or identical. It slows down as more do. At worst, the cost of each membership grows with the square root of the number of conflicts. So 300,000 sets of one item, inside 100 large sets that all cross, take about 4 s. When most sets cross each other, the answer itself grows with the square of their number. Finding a conflict's three items can take a pass over all that the two sets share, but seldom does for near copies: a thousand of those, with a thousand items each, take about 2 s.
 
