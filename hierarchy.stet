@@ -24,7 +24,13 @@ import ./mend { additions, beneath, drops, is_in, those }
 
 // A higher priority is stronger. Of two sets with the same priority, the earlier is stronger. An
 // item that's listed twice counts once.
-pub data NamedSet<Item: Owned> { name: Text, items: List<Item>, priority: Int = 0 }
+pub data NamedSet<Item: Owned> {
+  name: Text,
+  items: List<Item>,
+  priority: Int = 0,
+  // The set's own choice, which is used in place of the one that's passed to `arrange`.
+  on_conflict: OnConflict? = none,
+}
 
 // What to do with a set that crosses a stronger one in the tree, and isn't mended: leave it out, or
 // cut it into the fewest pieces that fit.
@@ -88,7 +94,7 @@ pub type Hierarchy<Item: Key + Copy + Owned> {
 
 // Nests each set under the smallest one that contains it, and places each item at its deepest
 // group. A set that doesn't fit is mended, if the fewest items to add or drop come to at most
-// `allowance` percent of its own.
+// `allowance` percent of its own. Otherwise it follows its own choice, or else `on_conflict`.
 pub fn arrange<Item: Key + Copy + Owned>(
   sets: [NamedSet<Item>],
   on_conflict: OnConflict = :set_aside,
@@ -121,7 +127,8 @@ pub fn arrange<Item: Key + Copy + Owned>(
   }
 
   catalog = Catalog.new(sets)
-  layout = lay_out(catalog.members, catalog.items.size, on_conflict, allowance)
+  choices = catalog.ranking.map(position => sets[position].on_conflict else on_conflict)
+  layout = lay_out(catalog.members, catalog.items.size, choices, allowance)
   tree = assemble(sets, catalog, layout)
   prove every rank, position in catalog.ranking {
     tree.outcomes.get(sets[position].name) is some(outcome)

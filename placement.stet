@@ -174,16 +174,17 @@ pub spec fn is_mended_if_allowed(
   }
 }
 
+// `choices` says what to do with each set, if it has to give way and isn't mended.
 pub fn lay_out(
   sets: [Set<Size>],
   item_count: Size,
-  on_conflict: OnConflict,
+  choices: [OnConflict],
   allowance: Int,
 ) -> Layout {
-  proved require are_numbered(sets, item_count)
+  proved require are_numbered(sets, item_count) and choices.size == sets.size
   claim result.forest.homes.size == item_count and result.placements.size == sets.size
   claim every rank, set in sets { is_exact(result.forest, set, result.placements[rank]) }
-  claim every rank in 0..sets.size { is_justified(sets, result.placements, rank, on_conflict) }
+  claim every rank in 0..sets.size { is_justified(sets, result.placements, rank, choices[rank]) }
   claim every rank, set in sets { is_forced(result.forest, result.placements, rank, set) }
   claim every rank, set in sets {
     is_mended_if_allowed(result.forest, result.placements, rank, set, allowance)
@@ -200,7 +201,7 @@ pub fn lay_out(
   for rank, set in sets {
     invariant forest.homes.size == item_count and placements.size == rank
     invariant every done in 0..rank { is_exact(forest, sets[done], placements[done]) }
-    invariant every done in 0..rank { is_justified(sets, placements, done, on_conflict) }
+    invariant every done in 0..rank { is_justified(sets, placements, done, choices[done]) }
     invariant makers.size == forest.groups.size and every group, maker in makers {
       maker < rank and is_in_tree(placements, maker) and stands_for(forest, group, sets[maker])
     }
@@ -227,7 +228,7 @@ pub fn lay_out(
       proof crosses_maker(forest, crossed, sets[makers[crossed]], set)
       crossing = explain(sets, makers[crossed], rank)
       found = mend_within(forest, set, allowance)
-      placements.push(match (found, on_conflict) {
+      placements.push(match (found, choices[rank]) {
         (some(mend), _) => :mended(mend.graft(edit forest), crossing)
         (none, :set_aside) => :set_aside(crossing)
         (none, :split) => :split(forest.graft_all(pieces), crossing)

@@ -1,0 +1,115 @@
+// Examples of sets that choose how to give way, as a caller sees them.
+
+import hierarchy { Hierarchy, NamedSet, OnConflict }
+
+// A set whose items are the words of a text.
+fn set(name: Str, items: Str, on_conflict: OnConflict? = none) -> NamedSet<Text> {
+  NamedSet { name, items: items.words().map(word => "{word}"), on_conflict }
+}
+
+fn pieces_of(tree: Hierarchy<Text>, name: Str) -> List<List<Text>> {
+  :split(pieces, _) = tree.outcomes[name] else panic("{name} wasn't split")
+  pieces.map(piece => tree.members(piece))
+}
+
+fn dropped_by(tree: Hierarchy<Text>, name: Str) -> List<Text> {
+  :mended(_, correction, _) = tree.outcomes[name] else panic("{name} wasn't mended")
+  expect correction.added.is_empty()
+  correction.dropped
+}
+
+fn teams(launch: OnConflict?, others: OnConflict? = none) -> List<NamedSet<Text>> {
+  [
+    set("web", "a b", others),
+    set("ops", "c d", others),
+    set("launch", "b c", launch),
+    set("party", "a d", others),
+  ]
+}
+
+test "one set is split, and the rest are set aside" {
+  expect hierarchy.arrange(teams(launch: :split)).outline() == """
+    web: a
+      part of launch: b
+    ops: d
+      part of launch: c
+    ! Split in 2 because launch crosses web: b is in both, c only in launch, and a only in web
+    ! Set aside because party crosses web: a is in both, d only in party, and b only in web
+
+    """
+}
+
+test "one set is set aside, and the rest are split" {
+  tree = hierarchy.arrange(teams(launch: :set_aside), :split)
+  expect tree.outcomes["launch"] is :set_aside(conflict) and conflict.stronger == "web"
+  expect tree.outcomes["party"] is :split(_, conflict) and conflict.stronger == "web"
+  expect pieces_of(tree, "party") == [["a"], ["d"]] and tree.unplaced.is_empty()
+}
+
+test "if every set chooses, the choice for the whole arrangement isn't used" {
+  name = each("launch", "party")
+  expect hierarchy.arrange(teams(:split, :split), :set_aside).outcomes[name] is :split([_, _], _)
+  expect hierarchy.arrange(teams(:set_aside, :set_aside), :split).outcomes[name] is :set_aside(_)
+}
+
+test "choices don't change the list of all conflicts" {
+  choice = each(OnConflict.all)
+  conflicts = hierarchy.all_conflicts(teams(choice, choice))
+  expect conflicts == hierarchy.all_conflicts(teams(none))
+  expect conflicts.map(conflict => "{conflict.stronger} {conflict.weaker}")
+    == ["web launch", "ops launch", "web party", "ops party"]
+}
+
+test "a set that fits is kept and an empty one is empty, whatever they chose" {
+  sets = [set("all", "a b c", :set_aside), set("web", "a b", :split), set("nobody", "", :split)]
+  tree = hierarchy.arrange(sets, each(OnConflict.all))
+  expect tree.outcomes["all"] == :kept(0) and tree.outcomes["web"] == :kept(1)
+  expect tree.groups[1].parent == 0 and tree.outcomes["nobody"] is :empty
+}
+
+fn nearly_fitting(web: OnConflict) -> List<NamedSet<Text>> {
+  [set("eng", "a b c d"), set("web", "a b c x", web)]
+}
+
+test "mending comes before a set's choice" {
+  tree = hierarchy.arrange(nearly_fitting(each(OnConflict.all)), each(OnConflict.all), 25)
+  expect dropped_by(tree, "web") == ["x"]
+}
+
+test "a set that the allowance doesn't cover follows its choice" {
+  split = hierarchy.arrange(nearly_fitting(:split), :set_aside, 24)
+  expect pieces_of(split, "web") == [["a", "b", "c"], ["x"]]
+
+  aside = hierarchy.arrange(nearly_fitting(:set_aside), :split, 24)
+  expect aside.outcomes["web"] is :set_aside(_) and aside.unplaced == ["x"]
+}
+
+fn chain(mix: OnConflict) -> List<NamedSet<Text>> {
+  [set("left", "a b c d"), set("mix", "a b e f", mix), set("late", "e g h")]
+}
+
+test "weaker sets give way to the pieces of a set that chose splitting" {
+  tree = hierarchy.arrange(chain(:split), :set_aside)
+  expect pieces_of(tree, "mix") == [["a", "b"], ["e", "f"]]
+  expect tree.outcomes["late"] is :set_aside(conflict) and conflict.stronger == "mix"
+  expect tree.unplaced == ["g", "h"]
+
+  mended = hierarchy.arrange(chain(:split), :set_aside, 34)
+  expect pieces_of(mended, "mix") == [["a", "b"], ["e", "f"]]
+  expect dropped_by(mended, "late") == ["e"]
+}
+
+test "a set that chose to be set aside pushes out nothing" {
+  tree = hierarchy.arrange(chain(:set_aside), :split)
+  expect tree.outcomes["mix"] is :set_aside(_) and tree.unplaced == ["f"]
+  expect tree.outcomes["late"] is :kept(group) and tree.roots.has(group)
+}
+
+test "a choice stays with its set when priorities reorder them" {
+  var sets = teams(launch: :split)
+  sets[3].priority = 1
+  sets[1].priority = 2
+  tree = hierarchy.arrange(sets)
+  expect tree.outcomes["party"] is :set_aside(_)
+  expect pieces_of(tree, "launch").sorted() == [["b"], ["c"]]
+}
