@@ -15,6 +15,7 @@ part proofs/weaker
 
 import error
 import ./catalog { Catalog, are_all_used, is_in_reading_order, is_numbering }
+import ./copies { shared_choices }
 import ./crossing { Crossing, are_all_crossings, cross, crossings }
 import ./forest { Forest, count_part, is_within, within_is_smaller }
 import ./placement {
@@ -28,7 +29,8 @@ pub data NamedSet<Item: Owned> {
   name: Text,
   items: List<Item>,
   priority: Int = 0,
-  // The set's own choice, which is used in place of the one that's passed to `arrange`.
+  // The set's own choice, which is used in place of the one that's passed to `arrange`. Of
+  // sets with the same members, the strongest decides for them all, even if it makes no choice.
   on_conflict: OnConflict? = none,
 }
 
@@ -127,7 +129,8 @@ pub fn arrange<Item: Key + Copy + Owned>(
   }
 
   catalog = Catalog.new(sets)
-  choices = catalog.ranking.map(position => sets[position].on_conflict else on_conflict)
+  own_choices = catalog.ranking.map(position => sets[position].on_conflict else on_conflict)
+  choices = shared_choices(catalog.members, own_choices)
   layout = lay_out(catalog.members, catalog.items.size, choices, allowance)
   tree = assemble(sets, catalog, layout)
   prove every rank, position in catalog.ranking {

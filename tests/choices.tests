@@ -113,3 +113,29 @@ test "a choice stays with its set when priorities reorder them" {
   expect tree.outcomes["party"] is :set_aside(_)
   expect pieces_of(tree, "launch").sorted() == [["b"], ["c"]]
 }
+
+fn with_copy(launch: OnConflict?, copied: OnConflict?) -> List<NamedSet<Text>> {
+  teams(launch) + [set("copy", "c b c", copied)]
+}
+
+test "a copy of a split set shares its pieces, whatever it chose" {
+  tree = hierarchy.arrange(with_copy(:split, each(none, :set_aside, :split)), each(OnConflict.all))
+  expect pieces_of(tree, "copy") == [["b"], ["c"]]
+  expect tree.groups[2].piece_of == ["launch", "copy"]
+}
+
+test "a copy of a set that was set aside is set aside, even if that set made no choice" {
+  tree = hierarchy.arrange(with_copy(each(none, :set_aside), :split))
+  expect tree.outcomes[each("launch", "copy")] is :set_aside(_)
+}
+
+test "it's the strongest copy that decides, and not the earliest" {
+  var sets = with_copy(:set_aside, :split)
+  sets[2].priority = -1
+  expect hierarchy.arrange(sets).outcomes[each("launch", "copy")] is :split([_, _], _)
+}
+
+test "a set that's nearly a copy follows its own choice" {
+  sets = teams(launch: :set_aside) + [set("near", each("b c x", "b d"), :split)]
+  expect hierarchy.arrange(sets).outcomes["near"] is :split(_, _)
+}
