@@ -1,7 +1,7 @@
 // A slow, plain version of the rules, written from SPEC.md and NOTES.md. It calls none of the
 // package's code.
 
-import hierarchy { NamedSet }
+import hierarchy { NamedSet, OnConflict }
 
 pub type Item = Int where 0 <= it <= 7
 pub type Priority = Int where -1 <= it <= 1
@@ -31,6 +31,13 @@ pub fn named_runs(runs: [Run]) -> List<NamedSet<Int>> {
     sets.push(NamedSet { name: "s{at}", items, priority: run.priority })
   }
 
+  sets
+}
+
+// Deals these choices out to the sets, starting again whenever they run out.
+pub fn choosing(take sets: List<NamedSet<Int>>, choices: [OnConflict?]) -> List<NamedSet<Int>> {
+  if choices.is_empty() { return sets }
+  for at, edit set in sets { set.on_conflict = choices[at % choices.size] }
   sets
 }
 
@@ -86,7 +93,7 @@ fn fits_with(a: Bits, b: Bits) -> Bool { a & b == 0 or is_subset(a, b) or is_sub
 pub data Fate { name: Text, groups: List<Bits>, rival: Text?, is_mended: Bool = false }
 
 // Returns what becomes of each set, strongest first.
-pub fn fates(sets: [NamedSet<Int>], may_split: Bool, allowance: Int) -> List<Fate> {
+pub fn fates(sets: [NamedSet<Int>], on_conflict: OnConflict, allowance: Int) -> List<Fate> {
   var fates = List<Fate>()
   reading = Set.of(strongest_first(sets).flat_map(set => set.items)).keys()
   for set in strongest_first(sets) {
@@ -99,6 +106,14 @@ pub fn fates(sets: [NamedSet<Int>], may_split: Bool, allowance: Int) -> List<Fat
         fates.push(mended)
         continue
       }
+    }
+
+    // A set has its own choice, unless it has to fare like a stronger one with the same members.
+    twin = fates.first_where(fate => bits(set_named(sets, fate.name).items) == members)
+    may_split = if twin is some(earlier) {
+      not earlier.groups.is_empty()
+    } else {
+      (set.on_conflict else on_conflict) is :split
     }
 
     groups = if rival is none or may_split { largest_parts(members, fates) } else { [] }

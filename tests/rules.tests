@@ -50,7 +50,7 @@ fn expect_outcomes(
   on_conflict: OnConflict,
   allowance: Int,
 ) {
-  fates = model.fates(sets, on_conflict is :split, allowance)
+  fates = model.fates(sets, on_conflict, allowance)
   expect tree.outcomes.keys().map(name => fate_of(tree, name)) == fates
   for name, outcome in tree.outcomes {
     if outcome is :mended(_, _, conflict) | :split(_, conflict) | :set_aside(conflict) {
@@ -196,13 +196,30 @@ test "so is every choice of three sets of four items" {
   }
 }
 
+test "sets that make their own choices are arranged as the model says" (
+  drawn: List<Drawn>,
+  runs: List<Run>,
+  choices: List<OnConflict?>,
+  on_conflict: OnConflict,
+  percent: Percent,
+) {
+  small = model.choosing(model.named(drawn), choices)
+  wide = model.choosing(model.named_runs(runs), choices)
+  expect_conflicts(small)
+  for allowance in [0, percent] {
+    expect_rules(small, on_conflict, allowance: allowance)
+    expect_rules(wide, on_conflict, model.wide_item_count, allowance)
+  }
+}
+
 test "taking out lower-priority sets changes nothing for the rest" (
   drawn: List<Drawn>,
+  choices: List<OnConflict?>,
   lowest: Priority,
   on_conflict: OnConflict,
   percent: Percent,
 ) {
-  sets = model.named(drawn)
+  sets = model.choosing(model.named(drawn), each([], choices))
   stronger = sets.filter(set => set.priority >= lowest)
   for allowance in [0, percent] {
     with_all = hierarchy.arrange(sets, on_conflict, allowance)
@@ -214,28 +231,81 @@ test "taking out lower-priority sets changes nothing for the rest" (
   }
 }
 
+test "a set's choice has no effect on stronger sets, or on whether it's kept or mended" (
+  drawn: List<Drawn>,
+  choices: List<OnConflict?>,
+  changed: Size,
+  on_conflict: OnConflict,
+  percent: Percent,
+) {
+  sets = model.choosing(model.named(drawn), choices)
+  if sets.is_empty() { return }
+
+  var others = copy sets
+  edit set = others[changed % sets.size]
+  set.on_conflict = each(none, :set_aside, :split)
+  changed_name = copy set.name
+  for allowance in [0, percent] {
+    before = hierarchy.arrange(sets, on_conflict, allowance)
+    after = hierarchy.arrange(others, on_conflict, allowance)
+    for name, outcome in before.outcomes {
+      if name == changed_name and outcome is :split(_, _) | :set_aside(_) {
+        expect after.outcomes[name] is :split(_, _) | :set_aside(_)
+      } else {
+        expect after.outcomes[name] == outcome and fate_of(after, name) == fate_of(before, name)
+      }
+
+      if name == changed_name { break }
+    }
+  }
+}
+
+test "if every set makes the same choice, that's like passing it for the whole arrangement" (
+  drawn: List<Drawn>,
+  choice: OnConflict,
+  on_conflict: OnConflict,
+  percent: Percent,
+) {
+  sets = model.named(drawn)
+  for allowance in [0, percent] {
+    chosen = hierarchy.arrange(model.choosing(sets, [choice]), on_conflict, allowance)
+    passed = hierarchy.arrange(sets, choice, allowance)
+    expect chosen.groups == passed.groups and chosen.roots == passed.roots
+    expect chosen.outcomes == passed.outcomes and chosen.unplaced == passed.unplaced
+    expect chosen.outline() == passed.outline()
+  }
+}
+
 // Adds a copy of each set, with its items reversed, after all the others.
-fn expect_copies_alike(sets: [NamedSet<Int>], on_conflict: OnConflict, allowance: Int) {
+fn expect_copies_alike(
+  sets: [NamedSet<Int>],
+  choices: [OnConflict?],
+  on_conflict: OnConflict,
+  allowance: Int,
+) {
   copies = sets.map(set => NamedSet<Int> {
     name: "copy of {set.name}",
     items: set.items.reversed(),
     priority: -2,
   })
 
-  tree = hierarchy.arrange(sets + copies, on_conflict, allowance)
+  tree = hierarchy.arrange(model.choosing(sets + copies, choices), on_conflict, allowance)
   for set in sets {
     expect Fate { ..fate_of(tree, "copy of {set.name}"), name: set.name } == fate_of(tree, set.name)
   }
 }
 
-test "sets with the same members fare alike" (
+test "sets with the same members fare alike, whatever they chose" (
   drawn: List<Drawn>,
   runs: List<Run>,
+  choices: List<OnConflict?>,
   on_conflict: OnConflict,
   allowance: Percent,
 ) {
-  expect_copies_alike(model.named(drawn), on_conflict, allowance)
-  expect_copies_alike(model.named_runs(runs), on_conflict, allowance)
+  for sets in [model.named(drawn), model.named_runs(runs)] {
+    expect_copies_alike(sets, [], on_conflict, allowance)
+    expect_copies_alike(sets, choices, on_conflict, allowance)
+  }
 }
 
 fn expect_corrections_hold(sets: [NamedSet<Int>], on_conflict: OnConflict, allowance: Int) {
@@ -260,9 +330,12 @@ fn expect_corrections_hold(sets: [NamedSet<Int>], on_conflict: OnConflict, allow
 test "after the reported corrections, the groups are the same and the corrected sets are kept" (
   drawn: List<Drawn>,
   runs: List<Run>,
+  choices: List<OnConflict?>,
   on_conflict: OnConflict,
   allowance: Percent,
 ) {
-  expect_corrections_hold(model.named(drawn), on_conflict, allowance)
-  expect_corrections_hold(model.named_runs(runs), on_conflict, allowance)
+  for sets in [model.named(drawn), model.named_runs(runs)] {
+    expect_corrections_hold(sets, on_conflict, allowance)
+    expect_corrections_hold(model.choosing(sets, choices), on_conflict, allowance)
+  }
 }
