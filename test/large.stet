@@ -216,6 +216,43 @@ fn one_mend_across_many() {
   check_mending(sets, 50, 1)
 }
 
+// Every other set chooses splitting. That should take about as long as splitting them all, though
+// the sets now have to be searched for copies. The limit follows this machine's speed.
+fn check_choosing(take sets: List<NamedSet<Int>>, split_count: Int) {
+  start = Clock.monotonic()
+  _ = hierarchy.arrange(sets, :split)
+  splitting = Clock.monotonic() - start
+
+  for at in 1..sets.size by 2 { sets[at].on_conflict = :split }
+  restart = Clock.monotonic()
+  tree = hierarchy.arrange(sets)
+  choosing = Clock.monotonic() - restart
+  Console.print("  split in {splitting}, and by their own choices in {choosing}")
+  check(choosing < splitting * 3 + 500ms, "the time with choices")
+  check(tree.outcomes.count((_, outcome) => outcome is :split(_, _)) == split_count, "what's split")
+}
+
+fn many_choices_across_one() {
+  var sets: List<NamedSet<Int>> = [range("huge", 0, 400_000)]
+  for at in 0..300_000 {
+    sets.push(NamedSet { name: "pair {at}", items: [at, -1 - at] })
+  }
+
+  check_choosing(sets, 150_000)
+}
+
+// The first copy chooses splitting, so they're all split.
+fn copies_that_disagree() {
+  var rng = random.new(1), sets: List<NamedSet<Int>> = [range("first", -500, 500)]
+  for at in 0..1_000 {
+    var set = range("copy {at}", 0, 1_000)
+    rng.shuffle(edit set.items)
+    sets.push(set)
+  }
+
+  check_choosing(sets, 1_000)
+}
+
 fn timed<E>(name: Str, run: fn() fails E) {
   start = Clock.monotonic()
   run()
@@ -248,4 +285,6 @@ fn main() {
   timed("stale copies", () => stale_copies())
   timed("many mends across a chain", () => many_mends_across_a_chain())
   timed("one mend across many", () => one_mend_across_many())
+  timed("many choices across one", () => many_choices_across_one())
+  timed("copies that disagree", () => copies_that_disagree())
 }
