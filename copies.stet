@@ -3,18 +3,79 @@
 
 import ./hierarchy { OnConflict }
 
+pub spec fn are_copies(a: Set<Size>, b: Set<Size>) -> Bool {
+  every item: Size { a.has(item) == b.has(item) }
+}
+
+// `choice` is that of the first set that has the same members as the one at this rank.
+pub spec fn is_shared_choice(
+  sets: [Set<Size>],
+  choices: [OnConflict],
+  rank: Int,
+  choice: OnConflict,
+) -> Bool {
+  0 <= rank < sets.size and any first in 0..rank + 1 {
+    choices.get(first) == choice
+      and are_copies(sets[first], sets[rank])
+      and every earlier in 0..first { not are_copies(sets[earlier], sets[rank]) }
+  }
+}
+
 // Returns, for each set, the choice of the first set that has its members.
-pub fn shared_choices(sets: [Set<Size>], take choices: List<OnConflict>) -> List<OnConflict> {
+pub fn shared_choices(sets: [Set<Size>], choices: [OnConflict]) -> List<OnConflict> {
   proved require choices.size == sets.size
+  claim result.size == sets.size
+  claim every rank, choice in result { is_shared_choice(sets, choices, rank, choice) }
 
   // If no two sets disagree, there's no need to look for copies.
-  if choices.all(choice => choice == choices[0]) { return choices }
+  if choices.all(choice => choice == choices[0]) {
+    prove every rank, choice in choices { is_shared_choice(sets, choices, rank, choice) } by {
+      has_first_copy(sets, rank)
+    }
 
+    return copy choices
+  }
+
+  spec keys = sets.map(set => set.keys().sorted())
   var firsts = Map<List<Size>, Size>(), shared = List<OnConflict>()
   for rank, set in sets {
+    invariant shared.size == rank
+    invariant every done in 0..rank { firsts.has(keys[done]) }
+    invariant every key: List<Size> {
+      if firsts.get(key) is some(first) {
+        first < rank and keys[first] == key and every earlier in 0..first { keys[earlier] != key }
+      }
+    }
+
+    invariant every done, choice in shared { is_shared_choice(sets, choices, done, choice) }
+
     first = firsts.get_or_insert(set.keys().sorted(), rank)
+    prove every other in 0..rank + 1 {
+      (keys[other] == keys[rank]) == are_copies(sets[other], set)
+    } by {
+      copies_sort_alike(sets[other], set)
+    }
+
     shared.push(choices[first])
   }
 
   shared
+}
+
+proof fn has_first_copy(sets: [Set<Size>], rank: Size) {
+  require rank < sets.size
+  claim any first in 0..rank + 1 {
+    are_copies(sets[first], sets[rank])
+      and every earlier in 0..first { not are_copies(sets[earlier], sets[rank]) }
+  }
+
+  prove sets.find_where(set => are_copies(set, sets[rank])) is some(first) and first <= rank
+}
+
+proof fn copies_sort_alike(a: Set<Size>, b: Set<Size>) {
+  claim (a.keys().sorted() == b.keys().sorted()) == are_copies(a, b)
+
+  if are_copies(a, b) {
+    same_members_sorted(a.keys().sorted(), b.keys().sorted(), (x, y) => x < y)
+  }
 }

@@ -7,6 +7,7 @@ part conflicts
 part laws
 part outline
 part rules
+part proofs/choices
 part proofs/corrections
 part proofs/cuts
 part proofs/labels
@@ -15,7 +16,7 @@ part proofs/weaker
 
 import error
 import ./catalog { Catalog, are_all_used, is_in_reading_order, is_numbering }
-import ./copies { shared_choices }
+import ./copies { are_copies, is_shared_choice, shared_choices }
 import ./crossing { Crossing, are_all_crossings, cross, crossings }
 import ./forest { Forest, count_part, is_within, within_is_smaller }
 import ./placement {
@@ -141,7 +142,8 @@ pub fn arrange<Item: Key + Copy + Owned>(
       and tree.was_mended_if_allowed(sets, position, outcome, allowance)
   } by {
     members_by_name(tree, sets, catalog, layout, rank)
-    conflict_by_name(tree, sets, catalog, layout, rank, on_conflict)
+    choice_by_name(sets, catalog, on_conflict, own_choices, rank, choices[rank])
+    conflict_by_name(tree, sets, catalog, layout, rank, on_conflict, choices[rank])
     cut_by_name(tree, sets, catalog, layout, rank)
     mend_by_name(tree, sets, catalog, layout, rank, allowance)
   }

@@ -160,6 +160,53 @@ pub proof fn Hierarchy.pieces_are_fewest(
   }
 }
 
+// What becomes of a set depends only on itself and the stronger sets, with their choices. It makes
+// no difference whether a choice was a set's own, or was passed for the whole arrangement.
+pub proof fn Hierarchy.same_choices_agree(
+  self,
+  sets: [NamedSet<Item>],
+  ranking: [Size],
+  other: Hierarchy<Item>,
+  others: [NamedSet<Item>],
+  other_ranking: [Size],
+  on_conflict: OnConflict,
+  other_on_conflict: OnConflict,
+  allowance: Int,
+  count: Size,
+) {
+  require @accounts_for(sets, on_conflict) and other.accounts_for(others, other_on_conflict)
+  require @mends(sets, allowance) and other.mends(others, allowance)
+  require share_strongest(sets, ranking, others, other_ranking, count)
+  require choose_alike(sets, ranking, others, other_ranking, on_conflict, other_on_conflict, count)
+  decreases count
+  claim every rank in 0..count { @agrees_with(other, sets[ranking[rank]].name) }
+
+  if count > 0 {
+    @same_choices_agree(
+      sets,
+      ranking,
+      other,
+      others,
+      other_ranking,
+      on_conflict,
+      other_on_conflict,
+      allowance,
+      count - 1,
+    )
+    @next_agrees(
+      sets,
+      ranking,
+      other,
+      others,
+      other_ranking,
+      on_conflict,
+      other_on_conflict,
+      count - 1,
+      allowance,
+    )
+  }
+}
+
 // Adding, removing, changing or reordering weaker sets has no effect on what becomes of a set, or
 // on how it's mended or cut.
 pub proof fn Hierarchy.weaker_sets_change_no_mend(
@@ -176,22 +223,12 @@ pub proof fn Hierarchy.weaker_sets_change_no_mend(
   require @accounts_for(sets, on_conflict) and other.accounts_for(others, on_conflict)
   require @mends(sets, allowance) and other.mends(others, allowance)
   require share_strongest(sets, ranking, others, other_ranking, count)
-  decreases count
+  require choose_alike(sets, ranking, others, other_ranking, on_conflict, on_conflict, count)
   claim every rank in 0..count { @agrees_with(other, sets[ranking[rank]].name) }
 
-  if count > 0 {
-    @weaker_sets_change_no_mend(
-      sets,
-      ranking,
-      other,
-      others,
-      other_ranking,
-      on_conflict,
-      allowance,
-      count - 1,
-    )
-    @next_agrees(sets, ranking, other, others, other_ranking, on_conflict, count - 1, allowance)
-  }
+  @same_choices_agree(
+    sets, ranking, other, others, other_ranking, on_conflict, on_conflict, allowance, count,
+  )
 }
 
 // The same, for sets that were arranged with no allowance.
@@ -207,6 +244,7 @@ pub proof fn Hierarchy.weaker_sets_change_nothing(
 ) {
   require @arranges(sets, on_conflict) and other.arranges(others, on_conflict)
   require share_strongest(sets, ranking, others, other_ranking, count)
+  require choose_alike(sets, ranking, others, other_ranking, on_conflict, on_conflict, count)
   claim every rank in 0..count { @agrees_with(other, sets[ranking[rank]].name) }
 
   @weaker_sets_change_no_mend(sets, ranking, other, others, other_ranking, on_conflict, 0, count)

@@ -28,8 +28,8 @@ pub spec fn is_ranking<Item: Owned>(ranking: [Size], sets: [NamedSet<Item>]) -> 
     }
 }
 
-// The `count` strongest sets are the same in both lists, and rank in the same order. The weaker
-// sets may differ in any way.
+// The `count` strongest sets have the same names and items in both lists, and rank in the same
+// order. The weaker sets may differ in any way.
 pub spec fn share_strongest<Item: Equal + Owned>(
   sets: [NamedSet<Item>],
   ranking: [Size],
@@ -46,6 +46,62 @@ pub spec fn share_strongest<Item: Equal + Owned>(
       other = others[other_ranking[rank]]
       set.name == other.name and set.items == other.items
     }
+}
+
+// The `count` strongest sets make the same choices in both lists, where a set that makes none takes
+// the one for its whole arrangement.
+pub spec fn choose_alike<Item: Owned>(
+  sets: [NamedSet<Item>],
+  ranking: [Size],
+  others: [NamedSet<Item>],
+  other_ranking: [Size],
+  on_conflict: OnConflict,
+  other_on_conflict: OnConflict,
+  count: Int,
+) -> Bool {
+  is_ranking(ranking, sets)
+    and is_ranking(other_ranking, others)
+    and count <= sets.size
+    and count <= others.size
+    and every rank in 0..count {
+      sets[ranking[rank]].choice(on_conflict)
+        == others[other_ranking[rank]].choice(other_on_conflict)
+    }
+}
+
+// The set's own choice, or else the one for the whole arrangement.
+pub spec fn NamedSet.choice(self, on_conflict: OnConflict) -> OnConflict {
+  if @on_conflict is some(own) { own } else { on_conflict }
+}
+
+pub spec fn NamedSet.is_copy_of<Item: Equal + Owned>(self, other: NamedSet<Item>) -> Bool {
+  every item: Item { @items.has(item) == other.items.has(item) }
+}
+
+// The set at `first` is the strongest with the same members as the one at `position`. That's the
+// set itself, unless it has a stronger copy.
+pub spec fn is_first_copy<Item: Equal + Owned>(
+  sets: [NamedSet<Item>],
+  first: Int,
+  position: Int,
+) -> Bool {
+  set = sets.get(position) else return false
+  0 <= first < sets.size and sets[first].is_copy_of(set) and every other in 0..sets.size {
+    if is_stronger(sets, other, first) { not sets[other].is_copy_of(set) }
+  }
+}
+
+// The set at this position is to follow `choice`, if it gives way and isn't mended.
+pub spec fn is_to_follow<Item: Equal + Owned>(
+  sets: [NamedSet<Item>],
+  position: Int,
+  on_conflict: OnConflict,
+  choice: OnConflict,
+) -> Bool {
+  opaque
+  any first in 0..sets.size {
+    is_first_copy(sets, first, position) and sets[first].choice(on_conflict) == choice
+  }
 }
 
 // The conflict names the sets at these positions, an item in both, and one in each alone.
@@ -194,8 +250,10 @@ pub spec fn Hierarchy.gave_way_fairly(
 ) -> Bool {
   match outcome {
     :mended(_, _, conflict) => @is_reason(conflict, sets, position)
-    :split(_, conflict) => on_conflict is :split and @is_reason(conflict, sets, position)
-    :set_aside(conflict) => on_conflict is :set_aside and @is_reason(conflict, sets, position)
+    :split(_, conflict) =>
+      is_to_follow(sets, position, on_conflict, :split) and @is_reason(conflict, sets, position)
+    :set_aside(conflict) =>
+      is_to_follow(sets, position, on_conflict, :set_aside) and @is_reason(conflict, sets, position)
     :kept(_) | :empty => true
   }
 }
@@ -467,6 +525,14 @@ pub spec fn Hierarchy.has_same_outcome(self, other: Hierarchy<Item>, name: Str) 
       a.stronger == b.stronger and ours.is_part_of(theirs) and theirs.is_part_of(ours)
     else => false
   }
+}
+
+// The same, except that the set may be split in one tree and set aside in the other.
+pub spec fn Hierarchy.fits_as_in(self, other: Hierarchy<Item>, name: Str) -> Bool {
+  @has_same_outcome(other, name)
+    or (@outcomes.get(name) is some(:split(_, a) | :set_aside(a))
+      and other.outcomes.get(name) is some(:split(_, b) | :set_aside(b))
+      and a.stronger == b.stronger)
 }
 
 // For each group that the set owns in the other tree, it owns one here with the same members.

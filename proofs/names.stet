@@ -130,9 +130,11 @@ proof fn conflict_by_name<Item: Key + Copy + Owned>(
   layout: Layout,
   rank: Size,
   on_conflict: OnConflict,
+  choice: OnConflict,
 ) {
   require is_assembled(tree, sets, catalog, layout) and rank < sets.size
-  require is_justified(catalog.members, layout.placements, rank, on_conflict)
+  require is_justified(catalog.members, layout.placements, rank, choice)
+  require is_to_follow(sets, catalog.ranking[rank], on_conflict, choice)
 
   spec position = catalog.ranking[rank]
   claim tree.outcomes.get(sets[position].name) is some(outcome)

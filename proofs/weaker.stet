@@ -78,8 +78,13 @@ proof fn Hierarchy.outcome_by_rank(
   }
 
   claim (@outcomes.get(set.name) is some(:empty)) == set.items.is_empty()
-  claim if @outcomes.get(set.name) is some(:split(_, _)) { on_conflict is :split }
-  claim if @outcomes.get(set.name) is some(:set_aside(_)) { on_conflict is :set_aside }
+  claim if @outcomes.get(set.name) is some(:split(_, _)) {
+    is_to_follow(sets, ranking[rank], on_conflict, :split)
+  }
+
+  claim if @outcomes.get(set.name) is some(:set_aside(_)) {
+    is_to_follow(sets, ranking[rank], on_conflict, :set_aside)
+  }
 
   @kept_if_it_fits(sets, on_conflict, ranking[rank])
   stronger_is_earlier(sets, ranking, rank)
@@ -99,8 +104,9 @@ proof fn Hierarchy.cuts_the_same(
   others: [NamedSet<Item>],
   other_position: Size,
   on_conflict: OnConflict,
+  other_on_conflict: OnConflict,
 ) {
-  require @accounts_for(sets, on_conflict) and other.accounts_for(others, on_conflict)
+  require @accounts_for(sets, on_conflict) and other.accounts_for(others, other_on_conflict)
   require position < sets.size and other_position < others.size
 
   spec set = sets[position]
@@ -152,7 +158,7 @@ proof fn Hierarchy.cuts_the_same(
     }
   } by {
     @pieces_are_exact(sets, on_conflict, position, ours, a)
-    other.pieces_are_exact(others, on_conflict, other_position, theirs, a)
+    other.pieces_are_exact(others, other_on_conflict, other_position, theirs, a)
   }
 }
 
@@ -186,10 +192,11 @@ proof fn Hierarchy.mends_the_same(
   others: [NamedSet<Item>],
   other_ranking: [Size],
   on_conflict: OnConflict,
+  other_on_conflict: OnConflict,
   rank: Size,
   allowance: Int,
 ) {
-  require @accounts_for(sets, on_conflict) and other.accounts_for(others, on_conflict)
+  require @accounts_for(sets, on_conflict) and other.accounts_for(others, other_on_conflict)
   require @mends(sets, allowance) and other.mends(others, allowance)
   require share_strongest(sets, ranking, others, other_ranking, rank + 1)
   require every earlier in 0..rank { @has_groups_of(other, sets[ranking[earlier]].name) }
@@ -262,7 +269,7 @@ proof fn Hierarchy.corrected_the_same(
   }
 }
 
-proof fn Hierarchy.next_agrees(
+proof fn Hierarchy.next_fits_alike(
   self,
   sets: [NamedSet<Item>],
   ranking: [Size],
@@ -270,14 +277,15 @@ proof fn Hierarchy.next_agrees(
   others: [NamedSet<Item>],
   other_ranking: [Size],
   on_conflict: OnConflict,
+  other_on_conflict: OnConflict,
   rank: Size,
   allowance: Int,
 ) {
-  require @accounts_for(sets, on_conflict) and other.accounts_for(others, on_conflict)
+  require @accounts_for(sets, on_conflict) and other.accounts_for(others, other_on_conflict)
   require @mends(sets, allowance) and other.mends(others, allowance)
   require share_strongest(sets, ranking, others, other_ranking, rank + 1)
   require every earlier in 0..rank { @agrees_with(other, sets[ranking[earlier]].name) }
-  claim @agrees_with(other, sets[ranking[rank]].name)
+  claim @fits_as_in(other, sets[ranking[rank]].name)
 
   spec set = sets[ranking[rank]]
   prove every earlier in 0..rank {
@@ -289,17 +297,59 @@ proof fn Hierarchy.next_agrees(
     other.has_same_obstacles(self, sets[ranking[earlier]].name, set.items)
   }
 
-  prove @has_same_outcome(other, set.name) by {
+  prove @fits_as_in(other, set.name) by {
     @outcome_by_rank(sets, ranking, on_conflict, rank)
-    other.outcome_by_rank(others, other_ranking, on_conflict, rank)
-    @mends_the_same(sets, ranking, other, others, other_ranking, on_conflict, rank, allowance)
-    other.mends_the_same(others, other_ranking, self, sets, ranking, on_conflict, rank, allowance)
+    other.outcome_by_rank(others, other_ranking, other_on_conflict, rank)
+    @mends_the_same(
+      sets, ranking, other, others, other_ranking, on_conflict, other_on_conflict, rank, allowance,
+    )
+    other.mends_the_same(
+      others, other_ranking, self, sets, ranking, other_on_conflict, on_conflict, rank, allowance,
+    )
     if @outcomes.get(set.name) is some(:mended(_, ours, _))
         and other.outcomes.get(set.name) is some(:mended(_, theirs, _)) {
       prove @has_members_of(set, @outcomes[set.name])
         and other.has_members_of(others[other_ranking[rank]], other.outcomes[set.name])
       ours.ties_with_itself(theirs, sets, ranking, others, other_ranking, rank)
     }
+  }
+}
+
+proof fn Hierarchy.next_agrees(
+  self,
+  sets: [NamedSet<Item>],
+  ranking: [Size],
+  other: Hierarchy<Item>,
+  others: [NamedSet<Item>],
+  other_ranking: [Size],
+  on_conflict: OnConflict,
+  other_on_conflict: OnConflict,
+  rank: Size,
+  allowance: Int,
+) {
+  require @accounts_for(sets, on_conflict) and other.accounts_for(others, other_on_conflict)
+  require @mends(sets, allowance) and other.mends(others, allowance)
+  require share_strongest(sets, ranking, others, other_ranking, rank + 1)
+  require every earlier in 0..rank { @agrees_with(other, sets[ranking[earlier]].name) }
+  require choose_alike(
+    sets,
+    ranking,
+    others,
+    other_ranking,
+    on_conflict,
+    other_on_conflict,
+    rank + 1,
+  )
+  claim @agrees_with(other, sets[ranking[rank]].name)
+
+  spec set = sets[ranking[rank]]
+  prove @has_same_outcome(other, set.name) by {
+    @next_fits_alike(
+      sets, ranking, other, others, other_ranking, on_conflict, other_on_conflict, rank, allowance,
+    )
+    @outcome_by_rank(sets, ranking, on_conflict, rank)
+    other.outcome_by_rank(others, other_ranking, other_on_conflict, rank)
+    follows_the_same(sets, ranking, others, other_ranking, on_conflict, other_on_conflict, rank)
   }
 
   prove every a: Item {
@@ -314,7 +364,23 @@ proof fn Hierarchy.next_agrees(
   if @outcomes.get(set.name) is some(:mended(_, _, _)) {
     @corrected_the_same(set, other, others[other_ranking[rank]])
   } else {
-    @cuts_the_same(sets, ranking[rank], other, others, other_ranking[rank], on_conflict)
-    other.cuts_the_same(others, other_ranking[rank], self, sets, ranking[rank], on_conflict)
+    @cuts_the_same(
+      sets,
+      ranking[rank],
+      other,
+      others,
+      other_ranking[rank],
+      on_conflict,
+      other_on_conflict,
+    )
+    other.cuts_the_same(
+      others,
+      other_ranking[rank],
+      self,
+      sets,
+      ranking[rank],
+      other_on_conflict,
+      on_conflict,
+    )
   }
 }

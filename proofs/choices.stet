@@ -1,0 +1,111 @@
+// Lemmas on which choice a set follows.
+
+part of hierarchy
+
+proof fn copies_by_name<Item: Key + Copy + Owned>(
+  sets: [NamedSet<Item>],
+  catalog: Catalog<Item>,
+  a: Size,
+  b: Size,
+) {
+  require catalog.describes(sets) and a < sets.size and b < sets.size
+  claim sets[catalog.ranking[a]].is_copy_of(sets[catalog.ranking[b]])
+    == are_copies(catalog.members[a], catalog.members[b])
+
+  prove every item: Item {
+    number = catalog.items.position(item)
+    sets[catalog.ranking[a]].items.has(item) == (number is some(n) and catalog.members[a].has(n))
+      and sets[catalog.ranking[b]].items.has(item)
+        == (number is some(n) and catalog.members[b].has(n))
+  }
+}
+
+proof fn choice_by_name<Item: Key + Copy + Owned>(
+  sets: [NamedSet<Item>],
+  catalog: Catalog<Item>,
+  on_conflict: OnConflict,
+  own_choices: [OnConflict],
+  rank: Size,
+  choice: OnConflict,
+) {
+  require catalog.describes(sets) and own_choices.size == sets.size
+  require every at, position in catalog.ranking {
+    own_choices[at] == sets[position].choice(on_conflict)
+  }
+
+  require is_shared_choice(catalog.members, own_choices, rank, choice)
+  claim is_to_follow(sets, catalog.ranking[rank], on_conflict, choice)
+
+  prove every other in 0..sets.size {
+    sets[catalog.ranking[other]].is_copy_of(sets[catalog.ranking[rank]])
+      == are_copies(catalog.members[other], catalog.members[rank])
+  } by {
+    copies_by_name(sets, catalog, other, rank)
+  }
+
+  follows_by_rank(sets, catalog.ranking, on_conflict, rank, choice)
+}
+
+// A set follows the first in the ranking that has its members.
+proof fn follows_by_rank<Item: Equal + Owned>(
+  sets: [NamedSet<Item>],
+  ranking: [Size],
+  on_conflict: OnConflict,
+  rank: Size,
+  choice: OnConflict,
+) {
+  require is_ranking(ranking, sets) and rank < sets.size
+
+  spec set = sets[ranking[rank]]
+  claim is_to_follow(sets, ranking[rank], on_conflict, choice) == any first in 0..rank + 1 {
+    sets[ranking[first]].choice(on_conflict) == choice
+      and sets[ranking[first]].is_copy_of(set)
+      and every earlier in 0..first { not sets[ranking[earlier]].is_copy_of(set) }
+  }
+
+  prove every first in 0..sets.size {
+    is_first_copy(sets, ranking[first], ranking[rank])
+      == (sets[ranking[first]].is_copy_of(set)
+        and every earlier in 0..first { not sets[ranking[earlier]].is_copy_of(set) })
+  } by {
+    stronger_is_earlier(sets, ranking, first)
+  }
+}
+
+// A set has just one choice to follow, which depends only on itself and the stronger sets.
+proof fn follows_the_same<Item: Equal + Owned>(
+  sets: [NamedSet<Item>],
+  ranking: [Size],
+  others: [NamedSet<Item>],
+  other_ranking: [Size],
+  on_conflict: OnConflict,
+  other_on_conflict: OnConflict,
+  rank: Size,
+) {
+  require share_strongest(sets, ranking, others, other_ranking, rank + 1)
+  require choose_alike(
+    sets,
+    ranking,
+    others,
+    other_ranking,
+    on_conflict,
+    other_on_conflict,
+    rank + 1,
+  )
+  claim every ours: OnConflict {
+    every theirs: OnConflict {
+      if is_to_follow(sets, ranking[rank], on_conflict, ours)
+          and is_to_follow(others, other_ranking[rank], other_on_conflict, theirs) {
+        ours == theirs
+      }
+    }
+  } by {
+    follows_by_rank(sets, ranking, on_conflict, rank, ours)
+    follows_by_rank(others, other_ranking, other_on_conflict, rank, theirs)
+  }
+
+  prove every earlier in 0..rank + 1 {
+    sets[ranking[earlier]].is_copy_of(sets[ranking[rank]])
+      == others[other_ranking[earlier]].is_copy_of(others[other_ranking[rank]])
+  }
+}
