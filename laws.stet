@@ -249,3 +249,88 @@ pub proof fn Hierarchy.weaker_sets_change_nothing(
 
   @weaker_sets_change_no_mend(sets, ranking, other, others, other_ranking, on_conflict, 0, count)
 }
+
+// Changing the choice of the set at this rank has no effect on any stronger set, or on whether the
+// set itself is kept whole or mended.
+pub proof fn Hierarchy.a_choice_changes_no_fit(
+  self,
+  sets: [NamedSet<Item>],
+  ranking: [Size],
+  other: Hierarchy<Item>,
+  others: [NamedSet<Item>],
+  on_conflict: OnConflict,
+  allowance: Int,
+  rank: Size,
+) {
+  require @accounts_for(sets, on_conflict) and other.accounts_for(others, on_conflict)
+  require @mends(sets, allowance) and other.mends(others, allowance)
+  require share_strongest(sets, ranking, others, ranking, rank + 1)
+  require choose_alike(sets, ranking, others, ranking, on_conflict, on_conflict, rank)
+  claim every stronger in 0..rank { @agrees_with(other, sets[ranking[stronger]].name) }
+  claim @fits_as_in(other, sets[ranking[rank]].name)
+
+  @weaker_sets_change_no_mend(sets, ranking, other, others, ranking, on_conflict, allowance, rank)
+  @next_fits_alike(sets, ranking, other, others, ranking, on_conflict, on_conflict, rank, allowance)
+}
+
+// If every set makes the same choice, each fares as if none had, and that choice had been passed
+// for the whole arrangement.
+pub proof fn Hierarchy.one_choice_for_all(
+  self,
+  sets: [NamedSet<Item>],
+  ranking: [Size],
+  other: Hierarchy<Item>,
+  others: [NamedSet<Item>],
+  on_conflict: OnConflict,
+  choice: OnConflict,
+  allowance: Int,
+) {
+  require @accounts_for(sets, on_conflict) and other.accounts_for(others, choice)
+  require @mends(sets, allowance) and other.mends(others, allowance)
+  require share_strongest(sets, ranking, others, ranking, sets.size)
+  require every set in sets { set.on_conflict == choice }
+  require every set in others { set.on_conflict is none }
+  claim every set in sets { @agrees_with(other, set.name) }
+
+  @same_choices_agree(
+    sets, ranking, other, others, ranking, on_conflict, choice, allowance, sets.size,
+  )
+}
+
+// If a set and its stronger copies all come to one choice, it never gives way in the other manner.
+// So where no set makes a choice, they all follow `on_conflict`.
+pub proof fn Hierarchy.choices_are_honored(
+  self,
+  sets: [NamedSet<Item>],
+  on_conflict: OnConflict,
+  position: Size,
+) {
+  require @accounts_for(sets, on_conflict) and position < sets.size
+
+  spec set = sets[position]
+  spec choice = set.on_conflict else on_conflict
+
+  require every other in 0..sets.size {
+    if is_stronger(sets, other, position) and sets[other].is_copy_of(set) {
+      (sets[other].on_conflict else on_conflict) == choice
+    }
+  }
+
+  claim if @outcomes.get(set.name) is some(:split(_, _)) { choice is :split }
+  claim if @outcomes.get(set.name) is some(:set_aside(_)) { choice is :set_aside }
+}
+
+// Whatever they chose, it never happens that a set is split and its copy is set aside.
+pub proof fn Hierarchy.copies_give_way_alike(
+  self,
+  sets: [NamedSet<Item>],
+  on_conflict: OnConflict,
+  a: Size,
+  b: Size,
+) {
+  require @accounts_for(sets, on_conflict) and a < sets.size and b < sets.size
+  require sets[a].is_copy_of(sets[b])
+  claim if @outcomes.get(sets[a].name) is some(:split(_, _)) {
+    @outcomes.get(sets[b].name) is not some(:set_aside(_))
+  }
+}

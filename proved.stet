@@ -51,5 +51,12 @@ proof fn use_laws<Item: Key + Copy + Owned>(
   if sets is [set] and set.items.is_empty() and tree.mends(sets, 0) {
     tree.pieces_are_fewest(sets, on_conflict, 0, [])
     tree.weaker_sets_change_nothing(sets, [0], tree, sets, [0], on_conflict, 0)
+    tree.a_choice_changes_no_fit(sets, [0], tree, sets, on_conflict, 0, 0)
+    tree.choices_are_honored(sets, on_conflict, 0)
+    tree.copies_give_way_alike(sets, on_conflict, 0, 0)
+  }
+
+  if sets.is_empty() {
+    tree.one_choice_for_all(sets, [], tree, sets, on_conflict, on_conflict, 0)
   }
 }
