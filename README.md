@@ -45,6 +45,7 @@ demo/main.stet is a longer example. An item can be anything that can be a Map's 
 | `arrange(sets)` | A `Hierarchy`. A set that crosses a stronger one in the tree is set aside. |
 | `arrange(sets, :split)` | The same, but such a set is cut into the fewest pieces that fit. |
 | `arrange(sets, allowance: 10)`, `arrange(sets, :split, 10)` | The same, but such a set is mended if that takes changes to at most 10% of its size. |
+| `NamedSet { name, items, on_conflict: :split }` | A set with its own choice, `:split` or `:set_aside`, which is used in place of the one that you pass to `arrange`. |
 | `all_conflicts(sets)` | A `Conflict` for every pair of sets that cross, whether or not either is kept. |
 | `tree.outcomes[name]` | What became of a set. Its conflict is with the strongest set that was in its way. |
 | `tree.roots`, `tree.groups[id]` | The tree. A `Group` has `names`, `piece_of`, `mended`, `parent`, `children`, its own `items`, and a `size` that counts all that's beneath it. |
@@ -54,6 +55,35 @@ demo/main.stet is a longer example. An item can be anything that can be a Map's 
 | `tree.outline()` | The tree as text, for a person to read. |
 
 A `Conflict` has the names `stronger` and `weaker`, and the items `in_both`, `only_in_stronger` and `only_in_weaker`. `arrange` and `all_conflicts` fail with `DuplicateName` if two sets have the same name.
+
+## Letting a set choose
+To split some sets and set others aside, give a set its own `on_conflict`. One that has none follows the choice that you pass to `arrange`.
+
+```stet
+import local/hierarchy { NamedSet }
+
+fn main() {
+  lists: List<NamedSet<Text>> = [
+    NamedSet { name: "web", items: ["ann", "bo"] },
+    NamedSet { name: "ops", items: ["cy", "di"] },
+    NamedSet { name: "launch", items: ["bo", "cy"], on_conflict: :split },
+    NamedSet { name: "party", items: ["ann", "di"] },
+  ]
+
+  Console.print(hierarchy.arrange(lists).outline())
+}
+```
+```text
+web: ann
+  part of launch: bo
+ops: di
+  part of launch: cy
+! Split in 2 because launch crosses web: bo is in both, cy only in launch, and ann only in web
+! Set aside because party crosses web: ann is in both, di only in party, and bo only in web
+```
+A choice is only used when the set has to give way and isn't mended. It doesn't make the set stronger or weaker, and weaker sets give way to its pieces as they do to any piece.
+
+Sets with the same members always fare alike, so the strongest of them decides for them all, even if it makes no choice. To have such sets split, put the choice on the strongest, or on them all.
 
 ## Mending stale sets
 One wrong entry can make a set cross another. Pass an `allowance`, which is a whole-number percentage, to have such sets mended:
@@ -99,6 +129,8 @@ Placing a set takes time in proportion to its size. If it crosses others, each o
 
 Mending a million memberships with 1% stale takes well under a second. That's about as long as splitting them, or up to twice as long, as when they're nested a thousand deep.
 
+If the sets don't all come to the same choice, each one's items are also sorted, to find those with the same members. For a million memberships, that still takes about as long as splitting them all.
+
 When few pairs cross, `all_conflicts` takes about as long as `arrange`, however many sets are nested or identical. It slows down as more do. At worst, the cost of each membership grows with the square root of the number of conflicts. So 300,000 sets of one item, inside 100 large sets that all cross, take about 4 s. When most sets cross each other, the answer itself grows with the square of their number. Finding a conflict's three items can take a pass over all that the two sets share, but seldom does for near copies: a thousand of those, with a thousand items each, take about 2 s.
 
 ## What's proved
@@ -106,10 +138,13 @@ A set is *in the way* of a weaker one if its group, mended or not, or one of its
 
 - The items beneath a kept set's group are exactly its members. So are those beneath a split set's pieces, each in one piece.
 - The items beneath a mended set's group are exactly its members, plus those reported added, less those reported dropped. Neither list repeats an item, or has one that makes no change.
-- A set with members is kept whole exactly if no stronger set is in its way. Otherwise it's mended if the allowance covers any mend that fits, or else split or set aside, whichever you asked for. Its conflict is with the strongest set in its way.
+- A set with members is kept whole exactly if no stronger set is in its way. Otherwise it's mended if the allowance covers any mend that fits, or else split or set aside. Its conflict is with the strongest set in its way.
+- Whether it's split or set aside goes by the strongest set that has the same members, which is the set itself if it has no stronger copy. That set's choice is used, or the one that you passed if it made none. So it never happens that a set is split and its copy is set aside.
+- A set's choice has no effect on whether it's kept or mended, how it's mended, or which set it gives way to.
+- If every set makes the same choice, each has the same kind of outcome, gives way to the same set, and has the same corrections and the same items in its groups, as if none had and you had passed that choice.
 - No mend exceeds the allowance, and no smaller one would fit. Ties are settled as described above.
 - Two items of a split set are in different pieces exactly if a stronger set's group or piece crosses the set and has just one of them. No cut into fewer pieces would fit with the stronger sets.
-- Adding, removing or changing weaker sets has no effect on whether a set is kept or mended, which set it gives way to, which items it adds and drops, or which items are in each of its pieces.
+- Adding, removing or changing weaker sets, or their choices, has no effect on whether a set is kept, mended, split or set aside, which set it gives way to, which items it adds and drops, or which items are in each of its pieces.
 - Every conflict names one item in both sets and one that's in each alone, by the sets as you gave them.
 - `all_conflicts` has each pair that crosses once, and no other.
 - A group's parent is the smallest group that contains it, an item is listed at the deepest group that has it, and no two groups have the same members. `roots`, `children` and the items that `members` returns agree with that. `group_of` gives the group that lists an item, or none if no group does.
@@ -125,7 +160,7 @@ The claims are on `Hierarchy`, `arrange`, `all_conflicts`, `group_of` and `membe
 The package's indexes keep their guards, so a program that says `must not panic` can't be released with it.
 
 ## What's only tested
-These are compared with a plain model, on generated sets of up to 8 items and of up to 48, and on every choice of three sets drawn from four items:
+These are compared with a plain model, on generated sets of up to 8 items and of up to 48, with and without choices of their own, and on every list of three sets drawn from four items:
 - Groups, roots and children are listed strongest first, and `all_conflicts` is ordered by its weaker set and then by its stronger one.
 - A group's `size` is right, and `roots`, `children`, `items` and `members` list nothing twice.
 - A correction's dropped items are in the set's own order.
@@ -135,9 +170,10 @@ Generated names and items check that a line break or a control character in one 
 
 Generated sets also check these:
 - Taking out lower-priority sets leaves the others with the same group ids, the same three items in their conflicts, and their corrections in the same order.
-- Sets with the same members fare alike.
+- Sets with the same members fare alike, whatever they chose.
+- If every set makes the same choice, the answer is the same in every detail as if you had passed it, down to the group ids and the outline.
 - If you make the reported corrections and arrange again in the same way, the groups have the same members, and every corrected set is kept whole.
 
 The wording of the outline and of a conflict, and the name in a `DuplicateName`, are checked on examples.
 
-Nothing about speed or memory is proved, nor that `members` and `outline` end. test/large.stet runs about a million memberships in each of 20 awkward shapes. In three of those few pairs cross, and it fails if `all_conflicts` takes much longer than `arrange`. Five are near copies, and it fails if they take much longer than sets that share one item. Six are mended, and it fails if that takes much longer than splitting them.
+Nothing about speed or memory is proved, nor that `members` and `outline` end. test/large.stet runs about a million memberships in each of 22 awkward shapes. In three of those few pairs cross, and it fails if `all_conflicts` takes much longer than `arrange`. Five are near copies, and it fails if they take much longer than sets that share one item. Six are mended, and it fails if that takes much longer than splitting them. Two have mixed choices, with the same limit.

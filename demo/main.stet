@@ -3,7 +3,7 @@
 import hierarchy { NamedSet }
 
 fn main() {
-  lists: List<NamedSet<Text>> = [
+  var lists: List<NamedSet<Text>> = [
     NamedSet { name: "everyone", items: ["ann", "bo", "cy", "di", "ed", "flo"], priority: 2 },
     NamedSet { name: "engineering", items: ["ann", "bo", "cy"], priority: 2 },
     NamedSet { name: "sales", items: ["di", "ed"], priority: 2 },
@@ -30,4 +30,8 @@ fn main() {
 
   Console.print("Every pair that crosses:")
   for conflict in hierarchy.all_conflicts(lists) { Console.print("{conflict}") }
+
+  Console.print("\nSplitting a project that asks for it, and setting the rest aside:")
+  lists.push(NamedSet { name: "audit", items: ["cy", "ed"], on_conflict: :split })
+  Console.print(hierarchy.arrange(lists).outline())
 }
