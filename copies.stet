@@ -40,14 +40,14 @@ pub fn shared_choices(sets: [Set<Size>], choices: [OnConflict]) -> List<OnConfli
   var firsts = Map<List<Size>, Size>(), shared = List<OnConflict>()
   for rank, set in sets {
     invariant shared.size == rank
+
+    // `firsts` has each list of members so far, with the first set that had it.
     invariant every done in 0..rank { firsts.has(keys[done]) }
     invariant every key: List<Size> {
       if firsts.get(key) is some(first) {
         first < rank and keys[first] == key and every earlier in 0..first { keys[earlier] != key }
       }
     }
-
-    invariant every done, choice in shared { is_shared_choice(sets, choices, done, choice) }
 
     first = firsts.get_or_insert(set.keys().sorted(), rank)
     prove every other in 0..rank + 1 {
@@ -68,8 +68,6 @@ proof fn has_first_copy(sets: [Set<Size>], rank: Size) {
     are_copies(sets[first], sets[rank])
       and every earlier in 0..first { not are_copies(sets[earlier], sets[rank]) }
   }
-
-  prove sets.find_where(set => are_copies(set, sets[rank])) is some(first) and first <= rank
 }
 
 proof fn copies_sort_alike(a: Set<Size>, b: Set<Size>) {

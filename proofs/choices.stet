@@ -42,8 +42,6 @@ proof fn choice_by_name<Item: Key + Copy + Owned>(
   } by {
     copies_by_name(sets, catalog, other, rank)
   }
-
-  follows_by_rank(sets, catalog.ranking, on_conflict, rank, choice)
 }
 
 // A set follows the first in the ranking that has its members.
@@ -61,14 +59,6 @@ proof fn follows_by_rank<Item: Equal + Owned>(
     sets[ranking[first]].choice(on_conflict) == choice
       and sets[ranking[first]].is_copy_of(set)
       and every earlier in 0..first { not sets[ranking[earlier]].is_copy_of(set) }
-  }
-
-  prove every first in 0..sets.size {
-    is_first_copy(sets, ranking[first], ranking[rank])
-      == (sets[ranking[first]].is_copy_of(set)
-        and every earlier in 0..first { not sets[ranking[earlier]].is_copy_of(set) })
-  } by {
-    stronger_is_earlier(sets, ranking, first)
   }
 }
 
@@ -100,12 +90,8 @@ proof fn follows_the_same<Item: Equal + Owned>(
       }
     }
   } by {
+    // Each is the choice of the first copy, which has the same rank in both lists.
     follows_by_rank(sets, ranking, on_conflict, rank, ours)
     follows_by_rank(others, other_ranking, other_on_conflict, rank, theirs)
-  }
-
-  prove every earlier in 0..rank + 1 {
-    sets[ranking[earlier]].is_copy_of(sets[ranking[rank]])
-      == others[other_ranking[earlier]].is_copy_of(others[other_ranking[rank]])
   }
 }
