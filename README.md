@@ -139,20 +139,24 @@ A set is *in the way* of a weaker one if its group, mended or not, or one of its
 - The items beneath a kept set's group are exactly its members. So are those beneath a split set's pieces, each in one piece.
 - The items beneath a mended set's group are exactly its members, plus those reported added, less those reported dropped. Neither list repeats an item, or has one that makes no change.
 - A set with members is kept whole exactly if no stronger set is in its way. Otherwise it's mended if the allowance covers any mend that fits, or else split or set aside. Its conflict is with the strongest set in its way.
-- Whether it's split or set aside goes by the strongest set that has the same members, which is the set itself if it has no stronger copy. That set's choice is used, or the one that you passed if it made none. So it never happens that a set is split and its copy is set aside.
+- A set is split or set aside by its own choice, or by the one that you passed if it made none. But if stronger sets have the same members, the strongest of them decides in its place. So a set is never split while its copy is set aside.
 - A set's choice has no effect on whether it's kept or mended, how it's mended, or which set it gives way to.
-- If every set makes the same choice, each has the same kind of outcome, gives way to the same set, and has the same corrections and the same items in its groups, as if none had and you had passed that choice.
+- Giving every set the same choice is like passing that choice to `arrange`: each set has the same kind of outcome, gives way to the same set, and has the same corrections and the same items in its groups.
 - No mend exceeds the allowance, and no smaller one would fit. Ties are settled as described above.
 - Two items of a split set are in different pieces exactly if a stronger set's group or piece crosses the set and has just one of them. No cut into fewer pieces would fit with the stronger sets.
 - Adding, removing or changing weaker sets, or their choices, has no effect on whether a set is kept, mended, split or set aside, which set it gives way to, which items it adds and drops, or which items are in each of its pieces.
 - Every conflict names one item in both sets and one that's in each alone, by the sets as you gave them.
 - `all_conflicts` has each pair that crosses once, and no other.
 - A group's parent is the smallest group that contains it, an item is listed at the deepest group that has it, and no two groups have the same members. `roots`, `children` and the items that `members` returns agree with that. `group_of` gives the group that lists an item, or none if no group does.
-- `outcomes` has your sets and no others. A group's `names` are the sets that were kept as it, its `piece_of` are those that have it as a piece, and its `mended` are those that were mended into it. All four list each set once, strongest first. Every group has members, and at least one such label.
+- `outcomes` has your sets and no others. A group's `names` are the sets that were kept as it, its `piece_of` are those that have it as a piece, and its `mended` are those that were mended into it. Each of these lists is strongest first, and repeats no set. Every group has members, and at least one such label.
 - `unplaced` has each of your items that's in no group, once, and no other. Those are the ones whose sets were all set aside or dropped them.
-- `arrange` and `all_conflicts` always end, and fail exactly if a name is repeated. Given enough memory they don't panic, and nor do `group_of` and `members`.
+- `arrange` and `all_conflicts` always end, and fail exactly if a name is repeated. Given enough memory they don't panic. Nor does `group_of`, or `members` when it's given one of the tree's ids.
 
-The claims are on `Hierarchy`, `arrange`, `all_conflicts`, `group_of` and `members`, and in laws.stet. rules.stet defines their terms. The work on sets is proved for any items, since it's done on their numbers. Numbering them, turning them back and the laws are proved for Int, Text and a record. Other types of item run the same code. Your program's release proves some of the inner claims again for the types that it uses, but not the whole list above. The proofs assume that Stet's own lists, maps, sets and sorts work as they claim to.
+The claims are on `Hierarchy`, `arrange`, `all_conflicts`, `group_of` and `members`, and in laws.stet. rules.stet defines their terms. The proofs assume that Stet's own lists, maps, sets and sorts work as they claim to.
+
+The list above is proved for three types of item: Int, Text, and a record of one Int and one Text. Other types run the same code, and your program's release proves some of the package's inner claims again for them, but not the whole list.
+
+**For many records, that proof doesn't finish, and `stet release` fails.** `Person { id: Int, name: Text, email: Text? }` is one, and so was each record of four or more fields that was tried. REVIEWS.md has the details. Until that's fixed, use an Int or Text id as the item.
 
 ## What's checked at run time
 `members` panics if you pass it an id that's past the end of the tree's groups. It can't tell if an id came from another tree. Under `must only panic explicitly`, test `id < tree.groups.size` before you call it.
