@@ -81,6 +81,12 @@ pub fn Catalog.new(sets: [NamedSet<Item>]) -> Catalog<Item> fails DuplicateName 
     spec before = items
     numbers = number(edit items, sets[position].items)
     proof one_more_read(before, items, members, sets, ranking)
+    prove every done in 0..at {
+      is_numbering(members[done], sets[ranking[done]].items, items)
+    } by {
+      stays_numbering(members[done], sets[ranking[done]].items, before, items)
+    }
+
     members.push(numbers)
   }
 

@@ -118,8 +118,15 @@ proof fn members_by_name<Item: Key + Copy + Owned>(
     }
   }
 
-  if set.items.first() is some(item) {
-    prove set.items.has(item) and not catalog.members[rank].is_empty()
+  empty_by_number(catalog.members[rank], set.items, catalog.items)
+}
+
+proof fn empty_by_number<Item: Key + Owned>(numbers: Set<Size>, items: [Item], known: Set<Item>) {
+  require is_numbering(numbers, items, known)
+  claim if numbers.is_empty() { items.is_empty() }
+
+  if items.size > 0 {
+    prove known.position(items[0]) is some(number) and numbers.has(number)
   }
 }
 

@@ -20,6 +20,19 @@ spec fn starts_with<Item: Key + Owned>(known: Set<Item>, before: Set<Item>) -> B
     and every position in 0..before.size { known.key_at(position) == before.key_at(position) }
 }
 
+// A set keeps its numbers as more items become known, since none of the new ones is in it.
+proof fn stays_numbering<Item: Key + Owned>(
+  numbers: Set<Size>,
+  items: [Item],
+  before: Set<Item>,
+  known: Set<Item>,
+) {
+  require is_numbering(numbers, items, before) and starts_with(known, before)
+  claim is_numbering(numbers, items, known)
+
+  prove every position in before.size..known.size { not before.has(known.key_at(position)) }
+}
+
 proof fn one_more_listed<Item: Key + Owned>(
   before: Set<Item>,
   known: Set<Item>,
