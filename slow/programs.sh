@@ -97,4 +97,19 @@ expect_splitting_release split_texts 'type Item = Text' '"ann"'
 expect_splitting_release split_records 'data Item { id: Int, label: Text }' \
   'Item { id: 1, label: "ann" }'
 
+expect_release never_panics 1 <<'END'
+import local/hierarchy { NamedSet }
+
+fn group_count(sets: [NamedSet<Text>]) -> Int {
+  claim never panics
+
+  hierarchy.arrange(sets).groups.size
+}
+
+fn main() {
+  sets: List<NamedSet<Text>> = [NamedSet { name: "web", items: ["ann"] }]
+  Console.print("{group_count(sets)}")
+}
+END
+
 [ "$failures" = 0 ]
