@@ -130,7 +130,7 @@ pub fn arrange<Item: Key + Copy + Owned>(
   }
 
   catalog = Catalog.new(sets)
-  own_choices = catalog.ranking.map(position => sets[position].on_conflict else on_conflict)
+  own_choices = choices_by_rank(sets, catalog.ranking, on_conflict)
   choices = shared_choices(catalog.members, own_choices)
   layout = lay_out(catalog.members, catalog.items.size, choices, allowance)
   tree = assemble(sets, catalog, layout)
@@ -161,6 +161,19 @@ pub fn arrange<Item: Key + Copy + Owned>(
   }
 
   tree
+}
+
+// Returns each set's own choice, or else `on_conflict`, strongest first.
+fn choices_by_rank<Item: Owned>(
+  sets: [NamedSet<Item>],
+  ranking: [Size],
+  on_conflict: OnConflict,
+) -> List<OnConflict> {
+  proved require every position in ranking { position < sets.size }
+  claim result.size == ranking.size
+  claim every rank, position in ranking { result[rank] == sets[position].choice(on_conflict) }
+
+  ranking.map(position => sets[position].on_conflict else on_conflict)
 }
 
 // Returns the deepest group that has this item, or none if no group has it.

@@ -191,6 +191,9 @@ proof fn one_more_owner(
     if owns(placements, rank, group) { group < grown.size }
   }
 
+  // A lemma's list could be longer than any in code, and have positions that no Size reaches.
+  require grown.size <= 1 << 56
+
   claim are_first_owners(grown, placements)
 }
 
