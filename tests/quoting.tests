@@ -1,0 +1,102 @@
+// A name or an item that could be misread is shown in double quotes.
+
+import hierarchy { DuplicateName, NamedSet }
+
+fn set(name: Str, take items: List<Text>) -> NamedSet<Text> { NamedSet { name, items } }
+
+test "a root doesn't look like a child or a piece, nor one item like two" {
+  tree = hierarchy.arrange([
+    set("all", ["Doe, Jo"]),
+    set("  web", ["Doe", "Jo"]),
+    set("part of x", ["q", `"Jo"`]),
+  ])
+  expect tree.outline().lines()
+    == [`all: "Doe, Jo"`, `"  web": Doe, Jo`, `"part of x": q, """Jo"""`]
+  expect tree.groups[2].names == ["part of x"] and tree.groups[2].items == ["q", `"Jo"`]
+}
+
+data Seat { row: Int, number: Int }
+
+test "pairs and records aren't quoted" {
+  pairs = NamedSet<(Int, Int)> { name: "team:web", items: [(1, 2), (3, 4)] }
+  expect hierarchy.arrange([pairs]).outline() == "team:web: (1, 2), (3, 4)\n"
+
+  seat = Seat { row: 1, number: 2 }
+  expect hierarchy.arrange([NamedSet<Seat> { name: "a", items: [seat] }]).outline() == "a: {seat}\n"
+}
+
+test "labels and notes have quotes, and a conflict's fields don't" {
+  sets = [
+    set("Project: Apollo", ["Doe, Jo", "bo"]),
+    set("!go", ["Doe, Jo", "Roe, Al"]),
+    set("", []),
+  ]
+  reason = `"!go" crosses "Project: Apollo": "Doe, Jo" is in both, `
+    + `"Roe, Al" only in "!go", and bo only in "Project: Apollo"`
+  expect hierarchy.arrange(sets, :split).outline() == """
+    "Project: Apollo": bo
+      part of "!go": "Doe, Jo"
+    part of "!go": "Roe, Al"
+    ! Split in 2 because {reason}
+    ! "" is empty
+
+    """
+  expect hierarchy.arrange(sets).outline() == """
+    "Project: Apollo": "Doe, Jo", bo
+    ! Set aside because {reason}
+    ! "" is empty
+    ! In no group: "Roe, Al"
+
+    """
+
+  conflict = hierarchy.all_conflicts(sets)[0]
+  expect "{conflict}" == reason
+  expect conflict.stronger == "Project: Apollo" and conflict.weaker == "!go"
+  expect conflict.in_both == "Doe, Jo" and conflict.only_in_weaker == "Roe, Al"
+}
+
+test "so do a mended set's label and its changes" {
+  sets = [
+    set("a", ["1", "2", "3", "4,"]),
+    set("b", ["5,", "6"]),
+    set("c = d", ["1", "2", "3", "5,", "7", "8"]),
+  ]
+  outline = hierarchy.arrange(sets, allowance: 40).outline()
+  expect outline.contains(`mended "c = d": `)
+  expect outline.contains(`! Mended (added "4,"; dropped "5,") because "c = d" crosses a: `)
+  expect outline.ends_with(`, and "4," only in a` + "\n")
+}
+
+fn line_of(name: Str, item: Str) -> Text { hierarchy.arrange([set(name, [item])]).outline() }
+
+test "these names are quoted" {
+  name = each("", " a", "!a", "part of ", "mended a", "a: b", "a: ", "a = b")
+  expect line_of(name, "x") == "\"{name}\": x\n"
+  expect line_of(`"a" b`, "x") == `"""a"" b": x` + "\n"
+}
+
+test "these names aren't" {
+  name = each("a ", "a!", `a "b"`, "part of", "a part of b", "Mended a", "a:", "a =b", "a, b")
+  expect line_of(name, "x") == "{name}: x\n"
+}
+
+test "these items are quoted" {
+  item = each("", ",", "a,b", "a, (b, c)", "a), b", "<a, b>", "東京, 日本")
+  expect line_of("x", item) == "x: \"{item}\"\n"
+}
+
+test "these items aren't" {
+  item = each(" a", "!a", `a"`, "a: b", "a = b", "part of a", "[a, b]", "\{a, b", "a (b), c, d")
+  expect line_of("x", item) == "x: {item}\n"
+}
+
+test "a control character is escaped once, and its escape's brace doesn't excuse a comma" {
+  sets = [set("!\t", ["a\n, b", "c"]), set("d", ["a\n, b", "e"])]
+  expect hierarchy.arrange(sets).outline().lines()[0] == `"!\u{9}": "a\u{a}, b", c`
+  expect "{hierarchy.all_conflicts(sets)[0]}"
+    == `d crosses "!\u{9}": "a\u{a}, b" is in both, e only in d, and c only in "!\u{9}"`
+}
+
+test "a repeated name isn't quoted" {
+  expect "{DuplicateName { name: "!go" }}" == "more than one set is named !go"
+}
