@@ -33,6 +33,6 @@
 - A piece that has the same members as another set or piece shares its group.
 - Outcomes, groups, roots, children and a group's labels are listed strongest first. The pieces of one set are in no particular order among themselves, but the same input always gives the same order.
 - In the outline, a label such as `mended web` follows the group's names and pieces. Its note begins `! Mended (added c; dropped d, e) because`, without a half that's empty.
-- The outline doesn't quote names or items.
+- Whether a name or an item is quoted depends on its text as given, before any control character is escaped. The text of a `DuplicateName` never quotes its name.
 - In the outline, and in the text of a conflict or a `DuplicateName`, a line break or another control character in a name or an item is shown as an escape, such as `\u{a}`. The fields hold them as they were given.
 - Where several items could show a conflict, any may be named, and `arrange` and `all_conflicts` may name different ones. The same input always gives the same ones.

@@ -124,6 +124,20 @@ The outcome is `:mended(group, correction, conflict)`. The `Correction` has the 
 
 Stronger sets are taken to be right. If the stale entry is in the stronger of two sets, it's the weaker that gets corrected to match, so give the lists that you trust a higher priority.
 
+## Quotes in the outline
+In the outline and in a conflict's text, these are put in double quotes, and any double quote inside is doubled:
+- A name that's empty, begins with a space, `!`, `"`, `part of ` or `mended `, or contains `: ` or ` = `.
+- An item whose text is empty, begins with `"`, or has a comma with no `(`, `[` or `{` anywhere before it.
+
+```text
+all: "Doe, Jo"
+"  web": Doe, Jo
+"part of x": q, """Jo"""
+```
+All others are left unquoted, including records and pairs. A control character is shown as an escape either way, and the fields always hold what you gave.
+
+This can't rule out every misreading. The item `Jo (ops), Al` still looks like two, and a name can hold the words of a note, such as `crosses`. So have a program read the fields, and not the text.
+
 ## Speed
 Placing a set takes time in proportion to its size. If it crosses others, each of its pieces also costs up to the tree's depth. A million memberships take about a second, and 300,000 small sets need some 350 MB.
 

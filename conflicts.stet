@@ -12,10 +12,11 @@ pub data Conflict<Item: Owned> {
 
 Conflict<Item: Owned + Shown> is Shown {
   fn text(self) -> Text {
-    printable(
-      "{@weaker} crosses {@stronger}: {@in_both} is in both, "
-        + "{@only_in_weaker} only in {@weaker}, and {@only_in_stronger} only in {@stronger}"
-    )
+    weaker = shown_name(@weaker)
+    stronger = shown_name(@stronger)
+    "{weaker} crosses {stronger}: {shown_item(@in_both)} is in both, "
+      + "{shown_item(@only_in_weaker)} only in {weaker}, "
+      + "and {shown_item(@only_in_stronger)} only in {stronger}"
   }
 }
 

@@ -142,7 +142,7 @@ test "a line break in a name or an item doesn't make up a group in the outline" 
     set("guests: bo\nadmins", "eve"),
     NamedSet<Text> { name: "staff", items: ["ann\n  owners: eve"] },
   ])
-  expect tree.outline().lines() == [`guests: bo\u{a}admins: eve`, `staff: ann\u{a}  owners: eve`]
+  expect tree.outline().lines() == [`"guests: bo\u{a}admins": eve`, `staff: ann\u{a}  owners: eve`]
 }
 
 data Seat { row: Int, letter: Char }

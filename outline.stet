@@ -26,7 +26,7 @@ pub fn Hierarchy.outline<Item: Key + Copy + Owned + Shown>(self) -> Text {
         text.add("! Mended ({changes(correction)}) because {conflict}\n")
       :split(pieces, conflict) => text.add("! Split in {pieces.size} because {conflict}\n")
       :set_aside(conflict) => text.add("! Set aside because {conflict}\n")
-      :empty => text.add("! {printable(name)} is empty\n")
+      :empty => text.add("! {shown_name(name)} is empty\n")
     }
   }
 
@@ -35,9 +35,10 @@ pub fn Hierarchy.outline<Item: Key + Copy + Owned + Shown>(self) -> Text {
 }
 
 fn title<Item: Owned>(group: Group<Item>) -> Text {
-  pieces = group.piece_of.map(name => "part of {name}")
-  mended = group.mended.map(name => "mended {name}")
-  printable((group.names + pieces + mended).join(" = "))
+  names = group.names.map(name => shown_name(name))
+  pieces = group.piece_of.map(name => "part of {shown_name(name)}")
+  mended = group.mended.map(name => "mended {shown_name(name)}")
+  (names + pieces + mended).join(" = ")
 }
 
 fn changes<Item: Owned + Shown>(correction: Correction<Item>) -> Text {
@@ -47,7 +48,30 @@ fn changes<Item: Owned + Shown>(correction: Correction<Item>) -> Text {
   halves.join("; ")
 }
 
-fn listed<Item: Shown>(items: [Item]) -> Text { items.map(item => printable("{item}")).join(", ") }
+fn listed<Item: Shown>(items: [Item]) -> Text { items.map(item => shown_item(item)).join(", ") }
+
+// Quotes a name that could pass for an indent, a note, another kind of label or the end of one.
+fn shown_name(name: Str) -> Text {
+  could_mislead = name.is_empty()
+    or [" ", "!", `"`, "part of ", "mended "].any(start => name.starts_with(start))
+    or name.contains(": ")
+    or name.contains(" = ")
+  if could_mislead { quoted(name) } else { printable(name) }
+}
+
+// Quotes an item that could pass for none or for several. A comma after an opening bracket is taken
+// to be inside it, as in a record or a pair.
+fn shown_item<Item: Shown>(item: Item) -> Text {
+  text = "{item}"
+  could_mislead = text.is_empty()
+    or text.starts_with(`"`)
+    or (text.find(',') is some(comma) and text[..comma].find_in(opening_brackets) is none)
+  if could_mislead { quoted(text) } else { printable(text) }
+}
+
+const opening_brackets = ascii_set(`([{`)
+
+fn quoted(text: Str) -> Text { `"` + printable(text).replace(`"`, `""`) + `"` }
 
 // Escapes line breaks and other control characters, which could let a name or an item pass for
 // another line. It never cuts the text short.

@@ -29,8 +29,12 @@ test "so it does if a set is mended" (name: Text, item: Text) {
   sets[1].items = ["1", "2", "3", "5", "6"].map(number => "{number}{item}")
   sets.insert(1, NamedSet { name: "d{name}", items: ["6{item}", "7{item}"] })
 
+  // The added item is quoted exactly if it would be in a group's line.
+  alone = hierarchy.arrange([NamedSet<Text> { name: "a", items: ["4{item}"] }]).outline()
+  quote = if alone.starts_with(`a: "`) { `"` } else { "" }
+
   outline = hierarchy.arrange(sets, allowance: 40).outline()
-  expect outline.count("\n") == 5 and outline.contains("\n! Mended (added 4")
+  expect outline.count("\n") == 5 and outline.contains("\n! Mended (added {quote}4")
   for line in outline.split('\n') { expect is_one_line(line) }
 }
 
