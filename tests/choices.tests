@@ -139,3 +139,44 @@ test "a set that's nearly a copy follows its own choice" {
   sets = teams(launch: :set_aside) + [set("near", each("b c x", "b d"), :split)]
   expect hierarchy.arrange(sets).outcomes["near"] is :split(_, _)
 }
+
+const follows_lunch = "; it follows lunch, which has the same members"
+
+test "a set that's overruled by its copy says so" {
+  sets = [set("web", "a b"), set("ops", "c d"), set("lunch", "b c"), set("launch", "c b", :split)]
+  tree = hierarchy.arrange(sets)
+  reason = "launch crosses web: b is in both, c only in launch, and a only in web"
+  expect tree.outline() == """
+    web: a, b
+    ops: c, d
+    ! Set aside because lunch crosses web: b is in both, c only in lunch, and a only in web
+    ! Set aside because {reason}{follows_lunch}
+
+    """
+  expect tree.outcomes["launch"] is :set_aside(conflict) and "{conflict}" == reason
+}
+
+fn which_follow_lunch(tree: Hierarchy<Text>, start: Str) -> List<Bool> {
+  outline = tree.outline()
+  outline.lines().filter(line => line.starts_with(start)).map(note => note.ends_with(follows_lunch))
+}
+
+test "only the copies that were overruled say so" {
+  sets = [
+    set("web", "a b"),
+    set("ops", "c d"),
+    set("lunch", "b c", :split),
+    set("launch", "b c"),
+    set("party", "b c", :set_aside),
+    set("dinner", "b c", :split),
+  ]
+  expect which_follow_lunch(hierarchy.arrange(sets), "! Split in 2 ") == [false, true, true, false]
+  expect which_follow_lunch(hierarchy.arrange(sets, :split), "! Split in 2 ")
+    == [false, false, true, false]
+  expect which_follow_lunch(hierarchy.arrange(sets, allowance: 50), "! Mended ") == [false; 4]
+}
+
+test "the name of the set that it follows is quoted like any other" {
+  sets = [set("web", "a b"), set("!go\n", "b c"), set("launch", "b c", :split)]
+  expect hierarchy.arrange(sets).outline().contains(`; it follows "!go\u{a}", which has the same`)
+}
