@@ -124,6 +124,16 @@ pub fn fates(sets: [NamedSet<Int>], on_conflict: OnConflict, allowance: Int) -> 
   fates
 }
 
+// If the set was split or set aside against its choice, returns the strongest with its members.
+pub fn overruler(sets: [NamedSet<Int>], fate: Fate, on_conflict: OnConflict) -> Text? {
+  if fate.rival is none or fate.is_mended { return none }
+
+  set = set_named(sets, fate.name)
+  got: OnConflict = if fate.groups.is_empty() { :set_aside } else { :split }
+  if got == (set.on_conflict else on_conflict) { return none }
+  strongest_first(sets).first_where(other => bits(other.items) == bits(set.items))?.name
+}
+
 fn size_of(set: Bits) -> Int { u64(set).count_ones() }
 
 // Tries the sets that fit. `reading` has every item, in the order that settles a tie.

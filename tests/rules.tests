@@ -125,7 +125,7 @@ fn lines_of(tree: Hierarchy<Int>, id: Size, indent: Str) -> List<Text> {
   lines
 }
 
-fn expect_outline(tree: Hierarchy<Int>) {
+fn expect_outline(tree: Hierarchy<Int>, sets: [NamedSet<Int>], on_conflict: OnConflict) {
   outline = tree.outline()
   lines = outline.lines().map(line => "{line}")
   expect lines[..tree.groups.size] == tree.roots.flat_map(root => lines_of(tree, root, ""))
@@ -136,6 +136,13 @@ fn expect_outline(tree: Hierarchy<Int>) {
   expect notes.size == others.size + Int(not tree.unplaced.is_empty())
   for at, name in others {
     expect notes[at].contains(" {name} crosses ") or notes[at] == "! {name} is empty"
+
+    // A note ends with its conflict, unless the set didn't get its way.
+    if tree.outcomes[name] is :mended(_, _, conflict) | :split(_, conflict) | :set_aside(conflict) {
+      ending = model.overruler(sets, fate_of(tree, name), on_conflict)
+        .map(first => "; it follows {first}, which has the same members")
+      expect notes[at].ends_with(" because {conflict}{ending else ""}")
+    }
   }
 }
 
@@ -148,7 +155,7 @@ fn expect_rules(
   tree = hierarchy.arrange(sets, on_conflict, allowance)
   expect_outcomes(tree, sets, on_conflict, allowance)
   expect_shape(tree, sets, item_count)
-  expect_outline(tree)
+  expect_outline(tree, sets, on_conflict)
 }
 
 test "generated sets are arranged as the model says" (drawn: List<Drawn>, on_conflict: OnConflict) {
@@ -289,7 +296,9 @@ fn expect_copies_alike(
     priority: -2,
   })
 
-  tree = hierarchy.arrange(model.choosing(sets + copies, choices), on_conflict, allowance)
+  all = model.choosing(sets + copies, choices)
+  tree = hierarchy.arrange(all, on_conflict, allowance)
+  expect_outline(tree, all, on_conflict)
   for set in sets {
     expect Fate { ..fate_of(tree, "copy of {set.name}"), name: set.name } == fate_of(tree, set.name)
   }
