@@ -1,7 +1,7 @@
 # Notes
 
 ## Open questions
-- **What if two sets have the same members, and choose differently?** The ticket says that a set's own choice is used. Rule 6 says that they fare alike, and the ticket doesn't withdraw it, so we keep it: both give way as the stronger one does, since a weaker set's choice mustn't affect that one. So if launch makes no choice and is set aside, a weaker copy of it is set aside too, even if it chose splitting. Should rule 6 hold only for sets that choose alike?
+None.
 
 ## Rules that must always hold
 1. The items beneath a kept set's group are exactly its members. The items beneath a split set's pieces are exactly its members too, each in one piece.
@@ -17,6 +17,7 @@
 11. If I make the reported corrections and arrange again in the same way, I get groups with the same members, and every corrected set is kept whole.
 12. A set's choice has no effect on any stronger set, or on whether the set itself is kept whole or mended.
 13. If every set makes the same choice, I get the same answer as if none had, and I had passed that choice for the whole arrangement.
+14. A note says that a set follows another exactly if that one overruled it.
 
 ## Other rules
 - A set gives way only to what is in the tree, so one that was set aside pushes out nothing. If A crosses B and B crosses C, then A and C are both kept.

@@ -83,7 +83,11 @@ ops: di
 ```
 A choice is only used when the set has to give way and isn't mended. It doesn't make the set stronger or weaker, and weaker sets give way to its pieces as they do to any piece.
 
-Sets with the same members always fare alike, so the strongest of them decides for them all, even if it makes no choice. To have such sets split, put the choice on the strongest, or on them all.
+Sets with the same members always fare alike, so the strongest of them decides for them all, even if it makes no choice. To have such sets split, put the choice on the strongest, or on them all. If a set is split or set aside against its own choice, or against the arrangement's where it made none, its note in the outline names the set that decided:
+
+```text
+! Set aside because launch crosses web: b is in both, c only in launch, and a only in web; it follows lunch, which has the same members
+```
 
 ## Mending stale sets
 One wrong entry can make a set cross another. Pass an `allowance`, which is a whole-number percentage, to have such sets mended:

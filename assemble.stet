@@ -6,6 +6,7 @@ fn assemble<Item: Key + Copy + Owned>(
   sets: [NamedSet<Item>],
   catalog: Catalog<Item>,
   layout: Layout,
+  take overrulers: Map<Text, Text>,
 ) -> Hierarchy<Item> {
   proved require catalog.describes(sets) and layout.placements.size == sets.size
   proved require layout.forest.homes.size == catalog.items.size
@@ -27,7 +28,15 @@ fn assemble<Item: Key + Copy + Owned>(
   }
 
   unplaced = homeless(layout.forest, catalog.items)
-  Hierarchy { groups, roots, outcomes, unplaced, items: catalog.items, forest: layout.forest }
+  Hierarchy {
+    groups,
+    roots,
+    outcomes,
+    unplaced,
+    overrulers,
+    items: catalog.items,
+    forest: layout.forest,
+  }
 }
 
 // The groups have the forest's links, and list exactly what's directly under each of them.
@@ -221,6 +230,23 @@ fn outcomes_of<Item: Key + Copy + Owned>(
   }
 
   outcomes
+}
+
+// Names the overruler of each set that was split or set aside. No other set's choice was used.
+fn overrulers_of<Item: Owned>(
+  sets: [NamedSet<Item>],
+  ranking: [Size],
+  placements: [Placement],
+  overrulers: [Size?],
+) -> Map<Text, Text> {
+  var named = Map<Text, Text>()
+  for rank, overruler in overrulers {
+    if overruler is some(first) and placements[rank] is :split(_, _) | :set_aside(_) {
+      named[sets[ranking[rank]].name] = sets[ranking[first]].name
+    }
+  }
+
+  named
 }
 
 fn correction_of<Item: Key + Copy + Owned>(

@@ -21,11 +21,37 @@ pub spec fn is_shared_choice(
   }
 }
 
-// Returns, for each set, the choice of the first set that has its members.
-pub fn shared_choices(sets: [Set<Size>], choices: [OnConflict]) -> List<OnConflict> {
+// Each list has an entry for every set.
+pub data SharedChoices {
+  // The choice of the first set that has its members.
+  choices: List<OnConflict>,
+  // That first set, if the two came to different choices.
+  overrulers: List<Size?>,
+}
+
+// The set at this rank has an overruler exactly if its choice was changed, and that's its first
+// copy.
+pub spec fn SharedChoices.explains(
+  self,
+  sets: [Set<Size>],
+  choices: [OnConflict],
+  rank: Int,
+) -> Bool {
+  match @overrulers.get(rank) {
+    some(some(first)) => @choices.get(rank) != choices.get(rank)
+      and first < rank < sets.size
+      and are_copies(sets[first], sets[rank])
+      and every earlier in 0..first { not are_copies(sets[earlier], sets[rank]) }
+    some(none) => @choices.get(rank) == choices.get(rank)
+    none => false
+  }
+}
+
+pub fn shared_choices(sets: [Set<Size>], choices: [OnConflict]) -> SharedChoices {
   proved require choices.size == sets.size
-  claim result.size == sets.size
-  claim every rank, choice in result { is_shared_choice(sets, choices, rank, choice) }
+  claim result.choices.size == sets.size and result.overrulers.size == sets.size
+  claim every rank, choice in result.choices { is_shared_choice(sets, choices, rank, choice) }
+  claim every rank in 0..sets.size { result.explains(sets, choices, rank) }
 
   // If no two sets disagree, there's no need to look for copies.
   if choices.all(choice => choice == choices[0]) {
@@ -33,13 +59,13 @@ pub fn shared_choices(sets: [Set<Size>], choices: [OnConflict]) -> List<OnConfli
       has_first_copy(sets, rank)
     }
 
-    return copy choices
+    return SharedChoices { choices, overrulers: List<Size?>.filled(sets.size, none) }
   }
 
   spec keys = sets.map(set => set.keys().sorted())
-  var firsts = Map<List<Size>, Size>(), shared = List<OnConflict>()
+  var firsts = Map<List<Size>, Size>(), shared = SharedChoices { choices: [], overrulers: [] }
   for rank, set in sets {
-    invariant shared.size == rank
+    invariant shared.choices.size == rank and shared.overrulers.size == rank
 
     // `firsts` has each list of members so far, with the first set that had it.
     invariant every done in 0..rank { firsts.has(keys[done]) }
@@ -56,7 +82,8 @@ pub fn shared_choices(sets: [Set<Size>], choices: [OnConflict]) -> List<OnConfli
       copies_sort_alike(sets[other], set)
     }
 
-    shared.push(choices[first])
+    shared.choices.push(choices[first])
+    shared.overrulers.push(if choices[first] == choices[rank] { none } else { first })
   }
 
   shared

@@ -16,7 +16,7 @@ part proofs/weaker
 
 import error
 import ./catalog { Catalog, are_all_used, is_in_reading_order, is_numbering }
-import ./copies { are_copies, is_shared_choice, shared_choices }
+import ./copies { SharedChoices, are_copies, is_shared_choice, shared_choices }
 import ./crossing { Crossing, are_all_crossings, cross, crossings }
 import ./forest { Forest, count_part, is_within, within_is_smaller }
 import ./placement {
@@ -84,6 +84,8 @@ pub type Hierarchy<Item: Key + Copy + Owned> {
   pub readonly outcomes: Map<Text, Outcome<Item>>,
   // The items that are in no group, since each set that had them was set aside or dropped them.
   pub readonly unplaced: List<Item>,
+  // For each set that was split or set aside against its choice, the one that it follows.
+  overrulers: Map<Text, Text>,
   // An item's position in `items` is its number in the forest.
   items: Set<Item>,
   forest: Forest,
@@ -131,9 +133,10 @@ pub fn arrange<Item: Key + Copy + Owned>(
 
   catalog = Catalog.new(sets)
   own_choices = choices_by_rank(sets, catalog.ranking, on_conflict)
-  choices = shared_choices(catalog.members, own_choices)
-  layout = lay_out(catalog.members, catalog.items.size, choices, allowance)
-  tree = assemble(sets, catalog, layout)
+  shared = shared_choices(catalog.members, own_choices)
+  layout = lay_out(catalog.members, catalog.items.size, shared.choices, allowance)
+  overrulers = overrulers_of(sets, catalog.ranking, layout.placements, shared.overrulers)
+  tree = assemble(sets, catalog, layout, overrulers)
   prove every rank, position in catalog.ranking {
     tree.outcomes.get(sets[position].name) is some(outcome)
       and tree.has_members_of(sets[position], outcome)
@@ -142,8 +145,8 @@ pub fn arrange<Item: Key + Copy + Owned>(
       and tree.was_mended_if_allowed(sets, position, outcome, allowance)
   } by {
     members_by_name(tree, sets, catalog, layout, rank)
-    choice_by_name(sets, catalog, on_conflict, own_choices, rank, choices[rank])
-    conflict_by_name(tree, sets, catalog, layout, rank, on_conflict, choices[rank])
+    choice_by_name(sets, catalog, on_conflict, own_choices, rank, shared.choices[rank])
+    conflict_by_name(tree, sets, catalog, layout, rank, on_conflict, shared.choices[rank])
     cut_by_name(tree, sets, catalog, layout, rank)
     mend_by_name(tree, sets, catalog, layout, rank, allowance)
   }

@@ -24,14 +24,21 @@ pub fn Hierarchy.outline<Item: Key + Copy + Owned + Shown>(self) -> Text {
       :kept(_) => {}
       :mended(_, correction, conflict) =>
         text.add("! Mended ({changes(correction)}) because {conflict}\n")
-      :split(pieces, conflict) => text.add("! Split in {pieces.size} because {conflict}\n")
-      :set_aside(conflict) => text.add("! Set aside because {conflict}\n")
+      :split(pieces, conflict) =>
+        text.add("! Split in {pieces.size} because {conflict}{@overruling(name)}\n")
+      :set_aside(conflict) => text.add("! Set aside because {conflict}{@overruling(name)}\n")
       :empty => text.add("! {shown_name(name)} is empty\n")
     }
   }
 
   if not @unplaced.is_empty() { text.add("! In no group: {listed(@unplaced)}\n") }
   text
+}
+
+// Returns the end of a set's note, which is empty unless another set overruled its choice.
+fn Hierarchy.overruling(self, name: Str) -> Text {
+  overruler = @overrulers.get(name) else return ""
+  "; it follows {shown_name(overruler)}, which has the same members"
 }
 
 fn title<Item: Owned>(group: Group<Item>) -> Text {
