@@ -16,6 +16,7 @@ fn assemble<Item: Key + Copy + Owned>(
   }
 
   claim is_assembled(result, sets, catalog, layout)
+  claim identical(result.overrulers, overrulers)
 
   outcomes = outcomes_of(layout.forest, layout.placements, sets, catalog)
   var groups = groups_of(layout.forest, catalog.items)
@@ -239,8 +240,27 @@ fn overrulers_of<Item: Owned>(
   placements: [Placement],
   overrulers: [Size?],
 ) -> Map<Text, Text> {
+  proved require has_unique_names(sets) and is_ranking(ranking, sets)
+  proved require placements.size == sets.size and overrulers.size == sets.size
+  proved require every overruler in overrulers {
+    if overruler is some(first) { first < sets.size }
+  }
+
+  claim every rank in 0..sets.size {
+    has_overruler_of(result, sets, ranking, placements, overrulers, rank)
+  }
+
   var named = Map<Text, Text>()
   for rank, overruler in overrulers {
+    invariant every later in rank..sets.size { not named.has(sets[ranking[later]].name) }
+    invariant every done in 0..rank {
+      has_overruler_of(named, sets, ranking, placements, overrulers, done)
+    }
+
+    prove every other in 0..sets.size {
+      if other != rank { sets[ranking[other]].name != sets[ranking[rank]].name }
+    }
+
     if overruler is some(first) and placements[rank] is :split(_, _) | :set_aside(_) {
       named[sets[ranking[rank]].name] = sets[ranking[first]].name
     }

@@ -116,6 +116,10 @@ pub fn arrange<Item: Key + Copy + Owned>(
     result.arranges(sets, on_conflict) and every group in result.groups { group.mended.is_empty() }
   }
 
+  claim if succeeds {
+    every position in 0..sets.size { result.names_overruler(sets, position, on_conflict) }
+  }
+
   claim if succeeds { result.lists_strongest_first(sets) }
   claim if succeeds {
     every group in result.groups {
@@ -149,6 +153,12 @@ pub fn arrange<Item: Key + Copy + Owned>(
     conflict_by_name(tree, sets, catalog, layout, rank, on_conflict, shared.choices[rank])
     cut_by_name(tree, sets, catalog, layout, rank)
     mend_by_name(tree, sets, catalog, layout, rank, allowance)
+  }
+
+  prove every rank, position in catalog.ranking {
+    tree.names_overruler(sets, position, on_conflict)
+  } by {
+    overruler_by_name(tree, sets, catalog, layout, on_conflict, own_choices, shared, rank)
   }
 
   proof outcomes_by_strength(tree, sets, catalog, layout)

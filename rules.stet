@@ -258,6 +258,33 @@ pub spec fn Hierarchy.gave_way_fairly(
   }
 }
 
+// The set was split though its choice was to be set aside, or the other way round.
+pub spec fn Hierarchy.is_overruled(self, set: NamedSet<Item>, on_conflict: OnConflict) -> Bool {
+  match @outcomes.get(set.name) {
+    some(:split(_, _)) => set.choice(on_conflict) is :set_aside
+    some(:set_aside(_)) => set.choice(on_conflict) is :split
+    else => false
+  }
+}
+
+// The tree has a name for the end of this set's note exactly if the set was overruled. It's that of
+// the strongest set with the same members, which is never the set itself.
+pub spec fn Hierarchy.names_overruler(
+  self,
+  sets: [NamedSet<Item>],
+  position: Int,
+  on_conflict: OnConflict,
+) -> Bool {
+  opaque
+  set = sets.get(position) else return false
+  name = @overrulers.get(set.name) else return not @is_overruled(set, on_conflict)
+  @is_overruled(set, on_conflict) and any first in 0..sets.size {
+    sets[first].name == name
+      and is_first_copy(sets, first, position)
+      and is_stronger(sets, first, position)
+  }
+}
+
 // The conflict shows that the set at this position crosses a stronger one, which is in the tree.
 pub spec fn Hierarchy.is_reason(
   self,

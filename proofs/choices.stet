@@ -44,6 +44,76 @@ proof fn choice_by_name<Item: Key + Copy + Owned>(
   }
 }
 
+// `named` has the set at this rank exactly if it has an overruler, and was split or set aside.
+spec fn has_overruler_of<Item: Owned>(
+  named: Map<Text, Text>,
+  sets: [NamedSet<Item>],
+  ranking: [Size],
+  placements: [Placement],
+  overrulers: [Size?],
+  rank: Int,
+) -> Bool {
+  position = ranking.get(rank) else return false
+  set = sets.get(position) else return false
+  if overrulers.get(rank) is some(some(first))
+      and placements.get(rank) is some(:split(_, _) | :set_aside(_)) {
+    ranking.get(first) is some(at) and at < sets.size and named.get(set.name) == sets[at].name
+  } else {
+    not named.has(set.name)
+  }
+}
+
+proof fn first_copy_by_name<Item: Key + Copy + Owned>(
+  sets: [NamedSet<Item>],
+  catalog: Catalog<Item>,
+  first: Size,
+  rank: Size,
+) {
+  require catalog.describes(sets) and first < rank < sets.size
+  require are_copies(catalog.members[first], catalog.members[rank])
+  require every earlier in 0..first {
+    not are_copies(catalog.members[earlier], catalog.members[rank])
+  }
+
+  claim is_first_copy(sets, catalog.ranking[first], catalog.ranking[rank])
+
+  stronger_is_earlier(sets, catalog.ranking, first)
+  copies_by_name(sets, catalog, first, rank)
+  prove every earlier in 0..first {
+    not sets[catalog.ranking[earlier]].is_copy_of(sets[catalog.ranking[rank]])
+  } by {
+    copies_by_name(sets, catalog, earlier, rank)
+  }
+}
+
+proof fn overruler_by_name<Item: Key + Copy + Owned>(
+  tree: Hierarchy<Item>,
+  sets: [NamedSet<Item>],
+  catalog: Catalog<Item>,
+  layout: Layout,
+  on_conflict: OnConflict,
+  own_choices: [OnConflict],
+  shared: SharedChoices,
+  rank: Size,
+) {
+  require is_assembled(tree, sets, catalog, layout) and rank < sets.size
+
+  spec position = catalog.ranking[rank]
+
+  require own_choices.get(rank) == sets[position].choice(on_conflict)
+  require shared.explains(catalog.members, own_choices, rank) and rank < shared.choices.size
+  require is_justified(catalog.members, layout.placements, rank, shared.choices[rank])
+  require has_overruler_of(
+    tree.overrulers, sets, catalog.ranking, layout.placements, shared.overrulers, rank,
+  )
+
+  claim tree.names_overruler(sets, position, on_conflict)
+
+  prove is_reported(tree.outcomes, sets, catalog, layout.placements, rank)
+  prove tree.is_overruled(sets[position], on_conflict) == tree.overrulers.has(sets[position].name)
+  if shared.overrulers[rank] is some(first) { first_copy_by_name(sets, catalog, first, rank) }
+}
+
 // A set follows the first in the ranking that has its members.
 proof fn follows_by_rank<Item: Equal + Owned>(
   sets: [NamedSet<Item>],

@@ -19,6 +19,10 @@ fn arranged(sets: [NamedSet<Item>], on_conflict: OnConflict, allowance: Int) -> 
     every item: Item { result.unplaced.count_of(item) == Int(result.is_left_out(item, sets)) }
   }
 
+  claim if succeeds {
+    every position in 0..sets.size { result.names_overruler(sets, position, on_conflict) }
+  }
+
   tree = hierarchy.arrange(sets, on_conflict, allowance)
   proof use_laws(tree, sets, on_conflict)
   tree
