@@ -257,10 +257,6 @@ fn overrulers_of<Item: Owned>(
       has_overruler_of(named, sets, ranking, placements, overrulers, done)
     }
 
-    prove every other in 0..sets.size {
-      if other != rank { sets[ranking[other]].name != sets[ranking[rank]].name }
-    }
-
     if overruler is some(first) and placements[rank] is :split(_, _) | :set_aside(_) {
       named[sets[ranking[rank]].name] = sets[ranking[first]].name
     }

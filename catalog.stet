@@ -70,10 +70,15 @@ pub fn Catalog.new(sets: [NamedSet<Item>]) -> Catalog<Item> fails DuplicateName 
 
   ranking = rank(sets)
   var items = Set<Item>(), members = List<Set<Size>>()
+
+  // The reading order is opaque, so even its empty case gets a lemma.
   proof nothing_read(items, sets)
   for at, position in ranking {
+    // Items are numbered as they're read.
     invariant is_in_reading_order(items, sets)
     invariant members.size == at and are_all_used(members, items.size)
+
+    // The earlier sets' numbers stay right as more items become known.
     invariant every done in 0..at {
       is_numbering(members[done], sets[ranking[done]].items, items)
     }

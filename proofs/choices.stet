@@ -77,13 +77,7 @@ proof fn first_copy_by_name<Item: Key + Copy + Owned>(
 
   claim is_first_copy(sets, catalog.ranking[first], catalog.ranking[rank])
 
-  stronger_is_earlier(sets, catalog.ranking, first)
   copies_by_name(sets, catalog, first, rank)
-  prove every earlier in 0..first {
-    not sets[catalog.ranking[earlier]].is_copy_of(sets[catalog.ranking[rank]])
-  } by {
-    copies_by_name(sets, catalog, earlier, rank)
-  }
 }
 
 proof fn overruler_by_name<Item: Key + Copy + Owned>(
@@ -109,8 +103,6 @@ proof fn overruler_by_name<Item: Key + Copy + Owned>(
 
   claim tree.names_overruler(sets, position, on_conflict)
 
-  prove is_reported(tree.outcomes, sets, catalog, layout.placements, rank)
-  prove tree.is_overruled(sets[position], on_conflict) == tree.overrulers.has(sets[position].name)
   if shared.overrulers[rank] is some(first) { first_copy_by_name(sets, catalog, first, rank) }
 }
 

@@ -243,6 +243,8 @@ proof fn mend_by_name<Item: Key + Copy + Owned>(
   spec set = sets[position]
   spec given = catalog.members[rank]
   spec known = catalog.items
+
+  // The reported correction is what leads from the set to its group.
   prove is_corrected(tree.outcomes, sets, catalog, layout.forest, layout.placements, rank)
   size_by_number(known, set.items, given)
   if layout.placements[rank] is :mended(group, _)

@@ -125,6 +125,7 @@ proof fn empty_by_number<Item: Key + Owned>(numbers: Set<Size>, items: [Item], k
   require is_numbering(numbers, items, known)
   claim if numbers.is_empty() { items.is_empty() }
 
+  // The first item would have a number.
   if items.size > 0 {
     prove known.position(items[0]) is some(number) and numbers.has(number)
   }

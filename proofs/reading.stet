@@ -20,7 +20,7 @@ spec fn starts_with<Item: Key + Owned>(known: Set<Item>, before: Set<Item>) -> B
     and every position in 0..before.size { known.key_at(position) == before.key_at(position) }
 }
 
-// A set keeps its numbers as more items become known, since none of the new ones is in it.
+// A set keeps its numbers as more items become known.
 proof fn stays_numbering<Item: Key + Owned>(
   numbers: Set<Size>,
   items: [Item],
@@ -30,6 +30,7 @@ proof fn stays_numbering<Item: Key + Owned>(
   require is_numbering(numbers, items, before) and starts_with(known, before)
   claim is_numbering(numbers, items, known)
 
+  // The set's items were all known before, so none of the new ones is in it.
   prove every position in before.size..known.size { not before.has(known.key_at(position)) }
 }
 

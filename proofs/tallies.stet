@@ -567,7 +567,6 @@ proof fn first_is_best(tallies: Tallies, forest: Forest, set: Set<Size>, mend: M
 
   first_is_closest(tallies, forest, set, mend.place)
   same_costs(count, set, items, wanted(forest, set, mend.place))
-  prove tally.kept.count > 0
   spec first = tally.kept.first
   piece_fits(forest, mend.place, mend.piece, items)
   prove every other: List<Int> {
