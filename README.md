@@ -158,6 +158,7 @@ A set is *in the way* of a weaker one if its group, mended or not, or one of its
 - The items beneath a mended set's group are exactly its members, plus those reported added, less those reported dropped. Neither list repeats an item, or has one that makes no change.
 - A set with members is kept whole exactly if no stronger set is in its way. Otherwise it's mended if the allowance covers any mend that fits, or else split or set aside. Its conflict is with the strongest set in its way.
 - A set is split or set aside by its own choice, or by the one that you passed if it made none. But if stronger sets have the same members, the strongest of them decides in its place. So a set is never split while its copy is set aside.
+- The tree records that a set follows another exactly if it was split or set aside against its choice. That other is the strongest set with the same members. Putting this in the outline's note is only tested.
 - A set's choice has no effect on whether it's kept or mended, how it's mended, or which set it gives way to.
 - Giving every set the same choice is like passing that choice to `arrange`: each set has the same kind of outcome, gives way to the same set, and has the same corrections and the same items in its groups.
 - No mend exceeds the allowance, and no smaller one would fit. Ties are settled as described above.
@@ -172,23 +173,28 @@ A set is *in the way* of a weaker one if its group, mended or not, or one of its
 
 The claims are on `Hierarchy`, `arrange`, `all_conflicts`, `group_of` and `members`, and in laws.stet. rules.stet defines their terms. The proofs assume that Stet's own lists, maps, sets and sorts work as they claim to.
 
-The list above is proved for three types of item: Int, Text, and a record of one Int and one Text. Other types run the same code, and your program's release proves some of the package's inner claims again for them, but not the whole list.
+The list above is proved for three types of item: Int, Text, and a record of one Int and one Text. Other types run the same code.
 
-**For many records, that proof doesn't finish, and `stet release` fails.** `Person { id: Int, name: Text, email: Text? }` is one, and so was each record of four or more fields that was tried. REVIEWS.md has the details. Until that's fixed, use an Int or Text id as the item.
+## Releasing your program
+Your release proves some of the package's claims again for your type of item, including all those that your own claims rely on. The first time, that takes about half a minute on four cores, or up to a minute and a half if you claim `never panics`.
+
+Such releases are tested with numbers, texts, pairs, lists, variants and records of up to 16 fields, including optional and nested ones. No type of item is known to fail, but that's only tested, so try a release early. These callers can't be released:
+- One that says `must not panic` or `must terminate`, since the package keeps its guards and has loops that only its claims show to end. Put `claim never panics` or `claim terminates` on your own function instead. `must only panic explicitly` works.
+- One that claims `terminates` of a function that calls `members` or `outline`.
+- One that claims `never panics` of arranging items of a recursive type, since comparing them could run out of stack. Add `except ["deep values"]`.
+- One that keeps a tree in a `const`. Arrange it when the program starts instead.
 
 ## What's checked at run time
 `members` panics if you pass it an id that's past the end of the tree's groups. It can't tell if an id came from another tree. Under `must only panic explicitly`, test `id < tree.groups.size` before you call it.
-
-The package's indexes keep their guards, so a program that says `must not panic` can't be released with it.
 
 ## What's only tested
 These are compared with a plain model, on generated sets of up to 8 items and of up to 48, with and without choices of their own, and on every list of three sets drawn from four items:
 - Groups, roots and children are listed strongest first, and `all_conflicts` is ordered by its weaker set and then by its stronger one.
 - A group's `size` is right, and `roots`, `children`, `items` and `members` list nothing twice.
 - A correction's dropped items are in the set's own order.
-- The outline has a line for each group, in its place, and a note for each set that wasn't kept.
+- The outline has a line for each group, in its place, and a note for each set that wasn't kept. A note says that its set follows another exactly if that one overruled it.
 
-Generated names and items check that a line break or a control character in one can't start a new line in the outline, or in the text of a conflict or a `DuplicateName`.
+Generated names and items check that a line break or a control character in one can't start a new line in the outline, or in the text of a conflict or a `DuplicateName`. Others, made of the outline's own marks, check that the groups' lines read back as the tree, and a conflict's text as its fields.
 
 Generated sets also check these:
 - Taking out lower-priority sets leaves the others with the same group ids, the same three items in their conflicts, and their corrections in the same order.
@@ -196,6 +202,6 @@ Generated sets also check these:
 - If every set makes the same choice, the answer is the same in every detail as if you had passed it, down to the group ids and the outline.
 - If you make the reported corrections and arrange again in the same way, the groups have the same members, and every corrected set is kept whole.
 
-The wording of the outline and of a conflict, and the name in a `DuplicateName`, are checked on examples.
+The wording of the outline and of a conflict, just which names and items are quoted, and the name in a `DuplicateName`, are checked on examples.
 
 Nothing about speed or memory is proved, nor that `members` and `outline` end. test/large.stet runs about a million memberships in each of 22 awkward shapes. In three of those few pairs cross, and it fails if `all_conflicts` takes much longer than `arrange`. Five are near copies, and it fails if they take much longer than sets that share one item. Six are mended, and it fails if that takes much longer than splitting them. Two have mixed choices, with the same limit.
