@@ -1,10 +1,7 @@
-// A set whose items are the words of a text.
-fn set(name: Str, items: Str, priority: Int = 0) -> NamedSet<Text> {
-  NamedSet { name, items: items.words().map(word => "{word}"), priority }
-}
+import ./tests/helpers { pieces_of, set }
 
 test "a conflict names an item in both sets and one in each alone" {
-  conflicts = all_conflicts([set("chess", "ann bo"), set("choir", "bo cy", 1)])
+  conflicts = all_conflicts([set("chess", "ann bo"), set("choir", "bo cy", priority: 1)])
   expect conflicts == [
     Conflict<Text> {
       stronger: "choir",
@@ -57,13 +54,13 @@ test "each set is under the smallest one that contains it, and each item at its 
 }
 
 test "identical sets share a group" {
-  tree = arrange([set("a", "x y"), set("b", "y x x", 1)])
+  tree = arrange([set("a", "x y"), set("b", "y x x", priority: 1)])
   expect tree.groups.map(group => group.names) == [["b", "a"]]
   expect tree.outcomes["a"] == :kept(0) and tree.outcomes["b"] == :kept(0)
 }
 
 test "the weaker of two sets that cross is set aside, and the later one in a tie" {
-  tree = arrange([set("a", "x y"), set("b", "y z", 1)])
+  tree = arrange([set("a", "x y"), set("b", "y z", priority: 1)])
   expect tree.outcomes["a"] is :set_aside(conflict) and conflict.stronger == "b"
   expect tree.unplaced == ["x"] and tree.group_of("x") is none
   expect arrange([set("a", "x y"), set("b", "y z")]).outcomes["b"] is :set_aside(_)
@@ -79,11 +76,6 @@ test "an empty set has no group, and no sets make an empty tree" {
   tree = arrange([set("a", "")])
   expect tree.outcomes["a"] is :empty and tree.groups.is_empty()
   expect arrange(List<NamedSet<Text>>()).outcomes.is_empty()
-}
-
-fn pieces_of(tree: Hierarchy<Text>, name: Str) -> List<List<Text>> {
-  :split(pieces, _) = tree.outcomes[name] else panic("{name} wasn't split")
-  pieces.map(piece => tree.members(piece))
 }
 
 test "a set is split along the borders that it crosses" {

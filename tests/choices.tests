@@ -1,22 +1,7 @@
 // Examples of sets that choose how to give way, as a caller sees them.
 
-import hierarchy { Hierarchy, NamedSet, OnConflict }
-
-// A set whose items are the words of a text.
-fn set(name: Str, items: Str, on_conflict: OnConflict? = none) -> NamedSet<Text> {
-  NamedSet { name, items: items.words().map(word => "{word}"), on_conflict }
-}
-
-fn pieces_of(tree: Hierarchy<Text>, name: Str) -> List<List<Text>> {
-  :split(pieces, _) = tree.outcomes[name] else panic("{name} wasn't split")
-  pieces.map(piece => tree.members(piece))
-}
-
-fn dropped_by(tree: Hierarchy<Text>, name: Str) -> List<Text> {
-  :mended(_, correction, _) = tree.outcomes[name] else panic("{name} wasn't mended")
-  expect correction.added.is_empty()
-  correction.dropped
-}
+import hierarchy { Correction, Hierarchy, NamedSet, OnConflict }
+import ./helpers { correction, pieces_of, set }
 
 fn teams(launch: OnConflict?, others: OnConflict? = none) -> List<NamedSet<Text>> {
   [
@@ -73,7 +58,7 @@ fn nearly_fitting(web: OnConflict) -> List<NamedSet<Text>> {
 
 test "mending comes before a set's choice" {
   tree = hierarchy.arrange(nearly_fitting(each(OnConflict.all)), each(OnConflict.all), 25)
-  expect dropped_by(tree, "web") == ["x"]
+  expect correction(tree, "web") == Correction<Text> { added: [], dropped: ["x"] }
 }
 
 test "a set that the allowance doesn't cover follows its choice" {
@@ -96,7 +81,7 @@ test "weaker sets give way to the pieces of a set that chose splitting" {
 
   mended = hierarchy.arrange(chain(:split), :set_aside, 34)
   expect pieces_of(mended, "mix") == [["a", "b"], ["e", "f"]]
-  expect dropped_by(mended, "late") == ["e"]
+  expect correction(mended, "late") == Correction<Text> { added: [], dropped: ["e"] }
 }
 
 test "a set that chose to be set aside pushes out nothing" {

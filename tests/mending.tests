@@ -1,22 +1,10 @@
 // Examples of mending, as a caller sees it.
 
-import hierarchy { Correction, Hierarchy, NamedSet, OnConflict }
-
-// Each line is a name and then its items, and the strongest comes first.
-fn sets_of(lines: [Str]) -> List<NamedSet<Text>> {
-  lines.map(line => {
-    words = line.words().map(word => "{word}")
-    NamedSet<Text> { name: words[0], items: words[1..] }
-  })
-}
-
-fn correction(tree: Hierarchy<Text>, name: Str) -> Correction<Text> {
-  :mended(_, found, _) = tree.outcomes[name] else panic("{name} wasn't mended")
-  found
-}
+import hierarchy { Correction, NamedSet, OnConflict }
+import ./helpers { correction, pieces_of, set }
 
 test "a set is mended up to the edge of the allowance, which counts each item once" {
-  sets = sets_of(["eng a b c d", each("web a b c x", "web a b c x a")])
+  sets = [set("eng", "a b c d"), set("web", each("a b c x", "a b c x a"))]
   expect hierarchy.arrange(sets, each(OnConflict.all), 25).outline() == """
     eng: d
       mended web: a, b, c
@@ -29,7 +17,7 @@ test "a set is mended up to the edge of the allowance, which counts each item on
 }
 
 test "a mend can add an item" {
-  tree = hierarchy.arrange(sets_of(["web a b c", "eng a b d e"]), allowance: 25)
+  tree = hierarchy.arrange([set("web", "a b c"), set("eng", "a b d e")], allowance: 25)
   expect tree.outcomes["eng"] is :mended(1, _, _) and tree.roots == [1]
   expect correction(tree, "eng") == Correction<Text> { added: ["c"], dropped: [] }
   expect tree.groups[1].size == 5 and tree.groups[1].children == [0]
@@ -38,7 +26,7 @@ test "a mend can add an item" {
 }
 
 test "a mend can add one item and drop another" {
-  sets = sets_of(["web a b c", "ops d e f", "eng a b d g h"])
+  sets = [set("web", "a b c"), set("ops", "d e f"), set("eng", "a b d g h")]
   expect hierarchy.arrange(sets, allowance: 40).outline() == """
     ops: d, e, f
     mended eng: g, h
@@ -51,7 +39,7 @@ test "a mend can add one item and drop another" {
 }
 
 fn tied_copies() -> List<NamedSet<Text>> {
-  sets_of(["left a b", "right c d", "one c a", "two a c"])
+  [set("left", "a b"), set("right", "c d"), set("one", "c a"), set("two", "a c")]
 }
 
 test "a tie goes to the item that's read first, so copies share a group" {
@@ -63,20 +51,26 @@ test "a tie goes to the item that's read first, so copies share a group" {
 
 test "an item that would be added doesn't settle a tie" {
   // Either half of mix is 5 changes away. x is read first, but d is the first of mix's own items.
-  sets = sets_of([
-    "first x",
-    "inner_right d e y",
-    "inner_left x a b",
-    "left x a b c g 1 2 3",
-    "right d e y f h 4 5 6",
-    "mix a b c d e f g h",
-  ])
+  sets = [
+    set("first", "x"),
+    set("inner_right", "d e y"),
+    set("inner_left", "x a b"),
+    set("left", "x a b c g 1 2 3"),
+    set("right", "d e y f h 4 5 6"),
+    set("mix", "a b c d e f g h"),
+  ]
   expect correction(hierarchy.arrange(sets, allowance: 100), "mix")
     == Correction<Text> { added: ["y"], dropped: ["a", "b", "c", "g"] }
 }
 
 fn stale_lists(stale: Str) -> List<NamedSet<Text>> {
-  sets_of(["all a b c d e f", "web a b c", "old a b c {stale}", "ops d e {stale}", "late e f"])
+  [
+    set("all", "a b c d e f"),
+    set("web", "a b c"),
+    set("old", "a b c {stale}"),
+    set("ops", "d e {stale}"),
+    set("late", "e f"),
+  ]
 }
 
 test "a mended set can share a group, and weaker sets give way to it" {
@@ -98,9 +92,9 @@ test "corrected lists are kept, and make the same groups" {
 }
 
 test "a set that can't be mended is split, and a weaker one is mended to fit its pieces" {
-  tree = hierarchy.arrange(sets_of(["left a b c d", "mix a b e f", "late e g h"]), :split, 34)
-  expect tree.outcomes["mix"] is :split(pieces, _)
-    and pieces.map(piece => tree.members(piece)) == [["a", "b"], ["e", "f"]]
+  sets = [set("left", "a b c d"), set("mix", "a b e f"), set("late", "e g h")]
+  tree = hierarchy.arrange(sets, :split, 34)
+  expect pieces_of(tree, "mix") == [["a", "b"], ["e", "f"]]
   expect correction(tree, "late") == Correction<Text> { added: [], dropped: ["e"] }
   expect tree.outcomes["late"] is :mended(group, _, conflict)
     and conflict.stronger == "mix"
@@ -118,12 +112,12 @@ test "any whole number is an allowance" {
 }
 
 test "dropped items come in the set's own order, once each" {
-  tree = hierarchy.arrange(sets_of(["a x y z 1 2 3", "b z p q r s x z"]), allowance: 50)
+  tree = hierarchy.arrange([set("a", "x y z 1 2 3"), set("b", "z p q r s x z")], allowance: 50)
   expect tree.outline().contains("\n! Mended (dropped z, x) because b crosses a")
 }
 
 test "a group's mended sets follow its names and pieces, though they're stronger" {
-  sets = sets_of(["all a b c d", "old a b x", "mix a b y z", "web a b"])
+  sets = [set("all", "a b c d"), set("old", "a b x"), set("mix", "a b y z"), set("web", "a b")]
   expect hierarchy.arrange(sets, :split, 34)
     .outline()
     .contains("\n  web = part of mix = mended old: a, b\n")

@@ -2,13 +2,14 @@
 
 import hierarchy { DuplicateName, NamedSet }
 
-fn set(name: Str, take items: List<Text>) -> NamedSet<Text> { NamedSet { name, items } }
+// A set with just these items, which may be empty or have spaces in them.
+fn verbatim(name: Str, take items: List<Text>) -> NamedSet<Text> { NamedSet { name, items } }
 
 test "a root doesn't look like a child or a piece, nor one item like two" {
   tree = hierarchy.arrange([
-    set("all", ["Doe, Jo"]),
-    set("  web", ["Doe", "Jo"]),
-    set("part of x", ["q", `"Jo"`]),
+    verbatim("all", ["Doe, Jo"]),
+    verbatim("  web", ["Doe", "Jo"]),
+    verbatim("part of x", ["q", `"Jo"`]),
   ])
   expect tree.outline().lines()
     == [`all: "Doe, Jo"`, `"  web": Doe, Jo`, `"part of x": q, """Jo"""`]
@@ -27,9 +28,9 @@ test "pairs and records aren't quoted" {
 
 test "labels and notes have quotes, and a conflict's fields don't" {
   sets = [
-    set("Project: Apollo", ["Doe, Jo", "bo"]),
-    set("!go", ["Doe, Jo", "Roe, Al"]),
-    set("", []),
+    verbatim("Project: Apollo", ["Doe, Jo", "bo"]),
+    verbatim("!go", ["Doe, Jo", "Roe, Al"]),
+    verbatim("", []),
   ]
   reason = `"!go" crosses "Project: Apollo": "Doe, Jo" is in both, `
     + `"Roe, Al" only in "!go", and bo only in "Project: Apollo"`
@@ -57,9 +58,9 @@ test "labels and notes have quotes, and a conflict's fields don't" {
 
 test "so do a mended set's label and its changes" {
   sets = [
-    set("a", ["1", "2", "3", "4,"]),
-    set("b", ["5,", "6"]),
-    set("c = d", ["1", "2", "3", "5,", "7", "8"]),
+    verbatim("a", ["1", "2", "3", "4,"]),
+    verbatim("b", ["5,", "6"]),
+    verbatim("c = d", ["1", "2", "3", "5,", "7", "8"]),
   ]
   outline = hierarchy.arrange(sets, allowance: 40).outline()
   expect outline.contains(`mended "c = d": `)
@@ -67,7 +68,7 @@ test "so do a mended set's label and its changes" {
   expect outline.ends_with(`, and "4," only in a` + "\n")
 }
 
-fn line_of(name: Str, item: Str) -> Text { hierarchy.arrange([set(name, [item])]).outline() }
+fn line_of(name: Str, item: Str) -> Text { hierarchy.arrange([verbatim(name, [item])]).outline() }
 
 test "these names are quoted" {
   name = each("", " a", "!a", "part of ", "mended a", "a: b", "a: ", "a = b")
@@ -91,7 +92,7 @@ test "these items aren't" {
 }
 
 test "a control character is escaped once, and its escape's brace doesn't excuse a comma" {
-  sets = [set("!\t", ["a\n, b", "c"]), set("d", ["a\n, b", "e"])]
+  sets = [verbatim("!\t", ["a\n, b", "c"]), verbatim("d", ["a\n, b", "e"])]
   expect hierarchy.arrange(sets).outline().lines()[0] == `"!\u{9}": "a\u{a}, b", c`
   expect "{hierarchy.all_conflicts(sets)[0]}"
     == `d crosses "!\u{9}": "a\u{a}, b" is in both, e only in d, and c only in "!\u{9}"`
