@@ -148,3 +148,42 @@ test "an item can be a record" {
   ])
   expect tree.group_of(window) == 1 and tree.group_of(aisle) == 0
 }
+
+test "names are compared exactly, and even the empty name is refused if repeated" {
+  expect arrange([set("web", "a"), set("Web", "a"), set("web ", "a")]).outline()
+    == "web = Web = web : a\n"
+
+  nameless = [set("", "a"), set("", "b")]
+  expect arrange(nameless) fails DuplicateName { name: "" }
+  expect all_conflicts(nameless) fails DuplicateName { name: "" }
+}
+
+test "with no sets, the outline is empty and there are no conflicts" {
+  sets = List<NamedSet<Text>>()
+  expect arrange(sets).outline() == "" and all_conflicts(sets).is_empty()
+}
+
+test "one outline can show all five outcomes" {
+  sets = [
+    set("all", "a b c d e f"),
+    set("web", "a b c"),
+    set("ops", "d e f"),
+    set("nobody", ""),
+    set("old", "a b c x"),
+    set("launch", "c d", :split),
+    set("party", "a f y z"),
+  ]
+  expect arrange(sets, allowance: 25).outline() == """
+    all
+      web = mended old: a, b
+        part of launch: c
+      ops: e, f
+        part of launch: d
+    ! nobody is empty
+    ! Mended (dropped x) because old crosses all: a is in both, x only in old, and d only in all
+    ! Split in 2 because launch crosses web: c is in both, d only in launch, and a only in web
+    ! Set aside because party crosses all: a is in both, y only in party, and b only in all
+    ! In no group: x, y, z
+
+    """
+}

@@ -165,3 +165,29 @@ test "the name of the set that it follows is quoted like any other" {
   sets = [set("web", "a b"), set("!go\n", "b c"), set("launch", "b c", :split)]
   expect hierarchy.arrange(sets).outline().contains(`; it follows "!go\u{a}", which has the same`)
 }
+
+test "a note names the strongest copy, though it's passed last" {
+  sets = [
+    set("web", "a b", priority: 5),
+    set("early", "b c", :set_aside),
+    set("middle", "c b", priority: 1),
+    set("top", "b c c", :split, priority: 2),
+  ]
+  ending = "; it follows top, which has the same members"
+  expect hierarchy.arrange(sets).outline() == """
+    web: a
+      part of top = part of middle = part of early: b
+    part of top = part of middle = part of early: c
+    ! Split in 2 because top crosses web: b is in both, c only in top, and a only in web
+    ! Split in 2 because middle crosses web: b is in both, c only in middle, and a only in web{ending}
+    ! Split in 2 because early crosses web: b is in both, c only in early, and a only in web{ending}
+
+    """
+}
+
+test "empty sets follow nobody" {
+  sets = [set("one", "", :split), set("two", "", :set_aside)]
+  outline = "! one is empty\n! two is empty\n"
+  expect hierarchy.arrange(sets).outline() == outline
+  expect hierarchy.arrange(sets, :split, 100).outline() == outline
+}

@@ -122,3 +122,11 @@ test "a group's mended sets follow its names and pieces, though they're stronger
     .outline()
     .contains("\n  web = part of mix = mended old: a, b\n")
 }
+
+test "a weaker set can place a dropped item" {
+  sets = [set("eng", "a b c d"), set("web", "a b c x"), set("guests", "x y")]
+  tree = hierarchy.arrange(sets, allowance: 25)
+  expect correction(tree, "web") == Correction<Text> { added: [], dropped: ["x"] }
+  expect tree.outcomes["guests"] == :kept(2) and tree.roots == [0, 2]
+  expect tree.group_of("x") == 2 and tree.unplaced.is_empty()
+}
