@@ -161,7 +161,7 @@ test "only the copies that were overruled say so" {
   expect which_follow_lunch(hierarchy.arrange(sets, allowance: 50), "! Mended ") == [false; 4]
 }
 
-test "the name of the set that it follows is quoted like any other" {
+test "in an overruled set's note, the name of the set that it follows is quoted like any other" {
   sets = [set("web", "a b"), set("!go\n", "b c"), set("launch", "b c", :split)]
   expect hierarchy.arrange(sets).outline().contains(`; it follows "!go\u{a}", which has the same`)
 }

@@ -56,7 +56,7 @@ test "labels and notes have quotes, and a conflict's fields don't" {
   expect conflict.in_both == "Doe, Jo" and conflict.only_in_weaker == "Roe, Al"
 }
 
-test "so do a mended set's label and its changes" {
+test "a mended set's label and its changes have quotes" {
   sets = [
     verbatim("a", ["1", "2", "3", "4,"]),
     verbatim("b", ["5,", "6"]),
@@ -70,23 +70,23 @@ test "so do a mended set's label and its changes" {
 
 fn line_of(name: Str, item: Str) -> Text { hierarchy.arrange([verbatim(name, [item])]).outline() }
 
-test "these names are quoted" {
+test "a name that could pass for an indent, a note or another label is quoted" {
   name = each("", " a", "!a", "part of ", "mended a", "a: b", "a: ", "a = b")
   expect line_of(name, "x") == "\"{name}\": x\n"
   expect line_of(`"a" b`, "x") == `"""a"" b": x` + "\n"
 }
 
-test "these names aren't" {
+test "a name that only comes close to the outline's marks isn't quoted" {
   name = each("a ", "a!", `a "b"`, "part of", "a part of b", "Mended a", "a:", "a =b", "a, b")
   expect line_of(name, "x") == "{name}: x\n"
 }
 
-test "these items are quoted" {
+test "an item that's empty, or has a comma before any bracket, is quoted" {
   item = each("", ",", "a,b", "a, (b, c)", "a), b", "<a, b>", "東京, 日本")
   expect line_of("x", item) == "x: \"{item}\"\n"
 }
 
-test "these items aren't" {
+test "an item with a name's marks, or with commas only after a bracket, isn't quoted" {
   item = each(" a", "!a", `a"`, "a: b", "a = b", "part of a", "[a, b]", "\{a, b", "a (b), c, d")
   expect line_of("x", item) == "x: {item}\n"
 }

@@ -162,7 +162,10 @@ test "generated sets are arranged as the model says" (drawn: List<Drawn>, on_con
   expect_rules(model.named(drawn), on_conflict)
 }
 
-test "so are larger sets, of 48 items" (runs: List<Run>, on_conflict: OnConflict) {
+test "generated sets of up to 48 items are arranged, and conflict, as the model says" (
+  runs: List<Run>,
+  on_conflict: OnConflict,
+) {
   sets = model.named_runs(runs)
   expect_rules(sets, on_conflict, model.wide_item_count)
   expect_conflicts(sets)
@@ -179,11 +182,15 @@ test "generated sets are mended as the model says" (
   }
 }
 
-test "so are sets of 48 items" (runs: List<Run>, on_conflict: OnConflict, allowance: Percent) {
+test "generated sets of up to 48 items are mended as the model says" (
+  runs: List<Run>,
+  on_conflict: OnConflict,
+  allowance: Percent,
+) {
   expect_rules(model.named_runs(runs), on_conflict, model.wide_item_count, allowance)
 }
 
-test "so is every choice of three sets of four items" {
+test "every list of three sets drawn from four items is arranged as the model says" {
   allowance = each(0, 34, 50)
   subsets = List.filled_by(16, bits => Drawn {
     items: List<model.Item>.filled_by(4, item => item).filter(item => (bits >> item) & 1 == 1),

@@ -23,7 +23,10 @@ test "an outline has one line for each group and note, whatever the names and it
   for line in outline.split('\n') { expect is_one_line(line) }
 }
 
-test "so it does if a set is mended" (name: Text, item: Text) {
+test "a mended set's group and note are one line each, whatever the names and items are" (
+  name: Text,
+  item: Text,
+) {
   var sets = sets_with(name, item)
   sets[0].items.push("4{item}")
   sets[1].items = ["1", "2", "3", "5", "6"].map(number => "{number}{item}")
