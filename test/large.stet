@@ -32,12 +32,18 @@ fn one_set_across_many() {
   check(hierarchy.all_conflicts(sets).size == 300_000, "a conflict with each pair")
 }
 
-fn many_sets_across_one() {
+// A huge set, and then 300,000 pairs that each cross it.
+fn pairs_across_one() -> List<NamedSet<Int>> {
   var sets: List<NamedSet<Int>> = [range("huge", 0, 400_000)]
   for at in 0..300_000 {
     sets.push(NamedSet { name: "pair {at}", items: [at, -1 - at] })
   }
 
+  sets
+}
+
+fn many_sets_across_one() {
+  sets = pairs_across_one()
   tree = hierarchy.arrange(sets)
   check(kept_count(tree) == 1 and tree.unplaced.size == 300_000, "what's set aside")
   check(hierarchy.all_conflicts(sets).size == 300_000, "a conflict with each pair")
@@ -150,16 +156,26 @@ fn drawn_copies(edits: Edits) {
   check_near_copies(sets)
 }
 
-// Mending should take about as long as splitting. The limit follows this machine's speed.
-fn check_mending(sets: [NamedSet<Int>], allowance: Int, at_least: Int) {
+// Arranging the sets in this way should take about as long as splitting them all. The limit follows
+// this machine's speed.
+fn check_against_splitting<E>(
+  sets: [NamedSet<Int>],
+  way: Str,
+  arrange: fn() -> Hierarchy<Int> fails E,
+) -> Hierarchy<Int> {
   start = Clock.monotonic()
   _ = hierarchy.arrange(sets, :split)
   split = Clock.monotonic()
-  tree = hierarchy.arrange(sets, :split, allowance)
-  mending = Clock.monotonic() - split
-  Console.print("  split in {split - start}, and mended in {mending}")
-  check(mending < (split - start) * 3 + 500ms, "the time to mend")
+  tree = arrange()
+  taken = Clock.monotonic() - split
+  Console.print("  split in {split - start}, and {way} in {taken}")
+  check(taken < (split - start) * 3 + 500ms, "the time {way}")
+  tree
+}
 
+fn check_mending(sets: [NamedSet<Int>], allowance: Int, at_least: Int) {
+  tree =
+    check_against_splitting(sets, "with mends", () => hierarchy.arrange(sets, :split, allowance))
   mended = tree.outcomes.count((_, outcome) => outcome is :mended(_, _, _))
   check(mended >= at_least, "only {mended} sets were mended")
 }
@@ -216,30 +232,15 @@ fn one_mend_across_many() {
   check_mending(sets, 50, 1)
 }
 
-// Every other set chooses splitting. That should take about as long as splitting them all, though
-// the sets now have to be searched for copies. The limit follows this machine's speed.
-fn check_choosing(take sets: List<NamedSet<Int>>, split_count: Int) {
-  start = Clock.monotonic()
-  _ = hierarchy.arrange(sets, :split)
-  splitting = Clock.monotonic() - start
-
-  for at in 1..sets.size by 2 { sets[at].on_conflict = :split }
-  restart = Clock.monotonic()
-  tree = hierarchy.arrange(sets)
-  choosing = Clock.monotonic() - restart
-  Console.print("  split in {splitting}, and by their own choices in {choosing}")
-  check(choosing < splitting * 3 + 500ms, "the time with choices")
+// Every other set chooses splitting, so the sets have to be searched for copies.
+fn check_choosing(sets: [NamedSet<Int>], split_count: Int) {
+  var choosing = copy sets
+  for at in 1..sets.size by 2 { choosing[at].on_conflict = :split }
+  tree = check_against_splitting(sets, "with choices", () => hierarchy.arrange(choosing))
   check(tree.outcomes.count((_, outcome) => outcome is :split(_, _)) == split_count, "what's split")
 }
 
-fn many_choices_across_one() {
-  var sets: List<NamedSet<Int>> = [range("huge", 0, 400_000)]
-  for at in 0..300_000 {
-    sets.push(NamedSet { name: "pair {at}", items: [at, -1 - at] })
-  }
-
-  check_choosing(sets, 150_000)
-}
+fn many_choices_across_one() { check_choosing(pairs_across_one(), 150_000) }
 
 // The first copy chooses splitting, so they're all split.
 fn copies_that_disagree() {
