@@ -6,17 +6,20 @@ fn assemble<Item: Key + Copy + Owned>(
   sets: [NamedSet<Item>],
   catalog: Catalog<Item>,
   layout: Layout,
-  take overrulers: Map<Text, Text>,
+  deciders: [Size],
 ) -> Hierarchy<Item> {
   proved require catalog.describes(sets) and layout.placements.size == sets.size
   proved require layout.forest.homes.size == catalog.items.size
   proved require are_real(layout.placements, catalog.members)
+  proved require deciders.size == sets.size and every decider in deciders { decider < sets.size }
   proved require every rank, placement in layout.placements {
     is_exact(layout.forest, catalog.members[rank], placement)
   }
 
   claim is_assembled(result, sets, catalog, layout)
-  claim identical(result.overrulers, overrulers)
+  claim every rank in 0..sets.size {
+    has_overruler_of(result.overrulers, sets, catalog.ranking, layout.placements, deciders, rank)
+  }
 
   outcomes = outcomes_of(layout.forest, layout.placements, sets, catalog)
   var groups = groups_of(layout.forest, catalog.items)
@@ -29,6 +32,7 @@ fn assemble<Item: Key + Copy + Owned>(
   }
 
   unplaced = homeless(layout.forest, catalog.items)
+  overrulers = overrulers_of(sets, catalog.ranking, layout.placements, deciders)
   Hierarchy {
     groups,
     roots,
@@ -233,32 +237,30 @@ fn outcomes_of<Item: Key + Copy + Owned>(
   outcomes
 }
 
-// Names the overruler of each set that was split or set aside. No other set's choice was used.
+// A set that another decided for was only overruled if it was split or set aside. Otherwise no
+// choice was used.
 fn overrulers_of<Item: Owned>(
   sets: [NamedSet<Item>],
   ranking: [Size],
   placements: [Placement],
-  overrulers: [Size?],
+  deciders: [Size],
 ) -> Map<Text, Text> {
   proved require has_unique_names(sets) and is_ranking(ranking, sets)
-  proved require placements.size == sets.size and overrulers.size == sets.size
-  proved require every overruler in overrulers {
-    if overruler is some(first) { first < sets.size }
-  }
-
+  proved require placements.size == sets.size
+  proved require deciders.size == sets.size and every decider in deciders { decider < sets.size }
   claim every rank in 0..sets.size {
-    has_overruler_of(result, sets, ranking, placements, overrulers, rank)
+    has_overruler_of(result, sets, ranking, placements, deciders, rank)
   }
 
   var named = Map<Text, Text>()
-  for rank, overruler in overrulers {
+  for rank, decider in deciders {
     invariant every later in rank..sets.size { not named.has(sets[ranking[later]].name) }
     invariant every done in 0..rank {
-      has_overruler_of(named, sets, ranking, placements, overrulers, done)
+      has_overruler_of(named, sets, ranking, placements, deciders, done)
     }
 
-    if overruler is some(first) and placements[rank] is :split(_, _) | :set_aside(_) {
-      named[sets[ranking[rank]].name] = sets[ranking[first]].name
+    if decider != rank and placements[rank] is :split(_, _) | :set_aside(_) {
+      named[sets[ranking[rank]].name] = sets[ranking[decider]].name
     }
   }
 

@@ -7,66 +7,40 @@ pub spec fn are_copies(a: Set<Size>, b: Set<Size>) -> Bool {
   every item: Size { a.has(item) == b.has(item) }
 }
 
-// `choice` is that of the first set that has the same members as the one at this rank.
-pub spec fn is_shared_choice(
-  sets: [Set<Size>],
-  choices: [OnConflict],
-  rank: Int,
-  choice: OnConflict,
-) -> Bool {
-  0 <= rank < sets.size and any first in 0..rank + 1 {
-    choices.get(first) == choice
-      and are_copies(sets[first], sets[rank])
-      and every earlier in 0..first { not are_copies(sets[earlier], sets[rank]) }
+// The first set that has the same members as the one at this rank. That's the set itself, unless it
+// has a stronger copy.
+pub spec fn first_copy(sets: [Set<Size>], rank: Int) -> Int {
+  claim if 0 <= rank < sets.size {
+    0 <= result <= rank
+      and are_copies(sets[result], sets[rank])
+      and every earlier in 0..result { not are_copies(sets[earlier], sets[rank]) }
+  }
+
+  set = sets.get(rank) else return rank
+  sets.find_where(other => are_copies(other, set)) else rank
+}
+
+// A set's decider is the set whose choice it takes: its first copy if the two chose differently,
+// and otherwise itself.
+pub spec fn are_deciders(deciders: [Size], sets: [Set<Size>], choices: [OnConflict]) -> Bool {
+  deciders.size == sets.size and choices.size == sets.size and every rank, decider in deciders {
+    first = first_copy(sets, rank)
+    decider == if choices[first] == choices[rank] { rank } else { first }
   }
 }
 
-// Each list has an entry for every set.
-pub data SharedChoices {
-  // The choice of the first set that has its members.
-  choices: List<OnConflict>,
-  // That first set, if the two came to different choices.
-  overrulers: List<Size?>,
-}
-
-// The set at this rank has an overruler exactly if its choice was changed, and that's its first
-// copy.
-pub spec fn SharedChoices.explains(
-  self,
-  sets: [Set<Size>],
-  choices: [OnConflict],
-  rank: Int,
-) -> Bool {
-  match @overrulers.get(rank) {
-    some(some(first)) => @choices.get(rank) != choices.get(rank)
-      and first < rank < sets.size
-      and are_copies(sets[first], sets[rank])
-      and every earlier in 0..first { not are_copies(sets[earlier], sets[rank]) }
-    some(none) => @choices.get(rank) == choices.get(rank)
-    none => false
-  }
-}
-
-pub fn shared_choices(sets: [Set<Size>], choices: [OnConflict]) -> SharedChoices {
+pub fn find_deciders(sets: [Set<Size>], choices: [OnConflict]) -> List<Size> {
   proved require choices.size == sets.size
-  claim result.choices.size == sets.size and result.overrulers.size == sets.size
-  claim every rank, choice in result.choices { is_shared_choice(sets, choices, rank, choice) }
-  claim every rank in 0..sets.size { result.explains(sets, choices, rank) }
+  claim are_deciders(result, sets, choices)
 
   // If no two sets disagree, there's no need to look for copies.
   if choices.all(choice => choice == choices[0]) {
-    prove every rank, choice in choices { is_shared_choice(sets, choices, rank, choice) } by {
-      has_first_copy(sets, rank)
-    }
-
-    return SharedChoices { choices, overrulers: List<Size?>.filled(sets.size, none) }
+    return List<Size>.filled_by(sets.size, rank => rank)
   }
 
   spec keys = sets.map(set => set.keys().sorted())
-  var firsts = Map<List<Size>, Size>(), shared = SharedChoices { choices: [], overrulers: [] }
+  var firsts = Map<List<Size>, Size>(), deciders = List<Size>()
   for rank, set in sets {
-    invariant shared.choices.size == rank and shared.overrulers.size == rank
-
     // `firsts` has each list of members so far, with the first set that had it.
     invariant every done in 0..rank { firsts.has(keys[done]) }
     invariant every key: List<Size> {
@@ -82,19 +56,20 @@ pub fn shared_choices(sets: [Set<Size>], choices: [OnConflict]) -> SharedChoices
       copies_sort_alike(sets[other], set)
     }
 
-    shared.choices.push(choices[first])
-    shared.overrulers.push(if choices[first] == choices[rank] { none } else { first })
+    prove first == first_copy(sets, rank)
+    deciders.push(if choices[first] == choices[rank] { rank } else { first })
   }
 
-  shared
+  deciders
 }
 
-proof fn has_first_copy(sets: [Set<Size>], rank: Size) {
-  require rank < sets.size
-  claim any first in 0..rank + 1 {
-    are_copies(sets[first], sets[rank])
-      and every earlier in 0..first { not are_copies(sets[earlier], sets[rank]) }
-  }
+// Returns the choice that each set is to follow.
+pub fn decided_choices(choices: [OnConflict], deciders: [Size]) -> List<OnConflict> {
+  proved require every decider in deciders { decider < choices.size }
+  claim result.size == deciders.size
+  claim every rank, decider in deciders { result[rank] == choices[decider] }
+
+  deciders.map(decider => choices[decider])
 }
 
 proof fn copies_sort_alike(a: Set<Size>, b: Set<Size>) {

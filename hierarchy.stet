@@ -16,7 +16,7 @@ part proofs/weaker
 
 import error
 import ./catalog { Catalog, are_all_used, is_in_reading_order, is_numbering }
-import ./copies { SharedChoices, are_copies, is_shared_choice, shared_choices }
+import ./copies { are_copies, are_deciders, decided_choices, find_deciders, first_copy }
 import ./crossing { Crossing, are_all_crossings, cross, crossings }
 import ./forest { Forest, count_part, is_within, within_is_smaller }
 import ./placement {
@@ -137,10 +137,10 @@ pub fn arrange<Item: Key + Copy + Owned>(
 
   catalog = Catalog.new(sets)
   own_choices = choices_by_rank(sets, catalog.ranking, on_conflict)
-  shared = shared_choices(catalog.members, own_choices)
-  layout = lay_out(catalog.members, catalog.items.size, shared.choices, allowance)
-  overrulers = overrulers_of(sets, catalog.ranking, layout.placements, shared.overrulers)
-  tree = assemble(sets, catalog, layout, overrulers)
+  deciders = find_deciders(catalog.members, own_choices)
+  choices = decided_choices(own_choices, deciders)
+  layout = lay_out(catalog.members, catalog.items.size, choices, allowance)
+  tree = assemble(sets, catalog, layout, deciders)
   prove every rank, position in catalog.ranking {
     tree.outcomes.get(sets[position].name) is some(outcome)
       and tree.has_members_of(sets[position], outcome)
@@ -149,8 +149,8 @@ pub fn arrange<Item: Key + Copy + Owned>(
       and tree.was_mended_if_allowed(sets, position, outcome, allowance)
   } by {
     members_by_name(tree, sets, catalog, layout, rank)
-    choice_by_name(sets, catalog, on_conflict, own_choices, rank, shared.choices[rank])
-    conflict_by_name(tree, sets, catalog, layout, rank, on_conflict, shared.choices[rank])
+    choice_by_name(sets, catalog, on_conflict, own_choices, deciders, rank)
+    conflict_by_name(tree, sets, catalog, layout, rank, on_conflict, choices[rank])
     cut_by_name(tree, sets, catalog, layout, rank)
     mend_by_name(tree, sets, catalog, layout, rank, allowance)
   }
@@ -158,7 +158,7 @@ pub fn arrange<Item: Key + Copy + Owned>(
   prove every rank, position in catalog.ranking {
     tree.names_overruler(sets, position, on_conflict)
   } by {
-    overruler_by_name(tree, sets, catalog, layout, on_conflict, own_choices, shared, rank)
+    overruler_by_name(tree, sets, catalog, layout, on_conflict, own_choices, deciders, rank)
   }
 
   proof outcomes_by_strength(tree, sets, catalog, layout)

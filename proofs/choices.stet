@@ -20,21 +20,15 @@ proof fn copies_by_name<Item: Key + Copy + Owned>(
   }
 }
 
-proof fn choice_by_name<Item: Key + Copy + Owned>(
+proof fn first_copy_by_name<Item: Key + Copy + Owned>(
   sets: [NamedSet<Item>],
   catalog: Catalog<Item>,
-  on_conflict: OnConflict,
-  own_choices: [OnConflict],
   rank: Size,
-  choice: OnConflict,
 ) {
-  require catalog.describes(sets) and own_choices.size == sets.size
-  require every at, position in catalog.ranking {
-    own_choices[at] == sets[position].choice(on_conflict)
-  }
+  require catalog.describes(sets) and rank < sets.size
 
-  require is_shared_choice(catalog.members, own_choices, rank, choice)
-  claim is_to_follow(sets, catalog.ranking[rank], on_conflict, choice)
+  spec first = first_copy(catalog.members, rank)
+  claim is_first_copy(sets, catalog.ranking[first], catalog.ranking[rank])
 
   prove every other in 0..sets.size {
     sets[catalog.ranking[other]].is_copy_of(sets[catalog.ranking[rank]])
@@ -44,40 +38,42 @@ proof fn choice_by_name<Item: Key + Copy + Owned>(
   }
 }
 
-// `named` has the set at this rank exactly if it has an overruler, and was split or set aside.
+proof fn choice_by_name<Item: Key + Copy + Owned>(
+  sets: [NamedSet<Item>],
+  catalog: Catalog<Item>,
+  on_conflict: OnConflict,
+  own_choices: [OnConflict],
+  deciders: [Size],
+  rank: Size,
+) {
+  require catalog.describes(sets) and rank < sets.size
+  require are_deciders(deciders, catalog.members, own_choices)
+  require every at, position in catalog.ranking {
+    own_choices[at] == sets[position].choice(on_conflict)
+  }
+
+  claim is_to_follow(sets, catalog.ranking[rank], on_conflict, own_choices[deciders[rank]])
+
+  first_copy_by_name(sets, catalog, rank)
+}
+
+// `named` has the set at this rank exactly if another decided that it be split or set aside.
 spec fn has_overruler_of<Item: Owned>(
   named: Map<Text, Text>,
   sets: [NamedSet<Item>],
   ranking: [Size],
   placements: [Placement],
-  overrulers: [Size?],
+  deciders: [Size],
   rank: Int,
 ) -> Bool {
   position = ranking.get(rank) else return false
   set = sets.get(position) else return false
-  if overrulers.get(rank) is some(some(first))
-      and placements.get(rank) is some(:split(_, _) | :set_aside(_)) {
-    ranking.get(first) is some(at) and at < sets.size and named.get(set.name) == sets[at].name
+  decider = deciders.get(rank) else return false
+  if decider != rank and placements.get(rank) is some(:split(_, _) | :set_aside(_)) {
+    ranking.get(decider) is some(at) and at < sets.size and named.get(set.name) == sets[at].name
   } else {
     not named.has(set.name)
   }
-}
-
-proof fn first_copy_by_name<Item: Key + Copy + Owned>(
-  sets: [NamedSet<Item>],
-  catalog: Catalog<Item>,
-  first: Size,
-  rank: Size,
-) {
-  require catalog.describes(sets) and first < rank < sets.size
-  require are_copies(catalog.members[first], catalog.members[rank])
-  require every earlier in 0..first {
-    not are_copies(catalog.members[earlier], catalog.members[rank])
-  }
-
-  claim is_first_copy(sets, catalog.ranking[first], catalog.ranking[rank])
-
-  copies_by_name(sets, catalog, first, rank)
 }
 
 proof fn overruler_by_name<Item: Key + Copy + Owned>(
@@ -87,7 +83,7 @@ proof fn overruler_by_name<Item: Key + Copy + Owned>(
   layout: Layout,
   on_conflict: OnConflict,
   own_choices: [OnConflict],
-  shared: SharedChoices,
+  deciders: [Size],
   rank: Size,
 ) {
   require is_assembled(tree, sets, catalog, layout) and rank < sets.size
@@ -95,15 +91,15 @@ proof fn overruler_by_name<Item: Key + Copy + Owned>(
   spec position = catalog.ranking[rank]
 
   require own_choices.get(rank) == sets[position].choice(on_conflict)
-  require shared.explains(catalog.members, own_choices, rank) and rank < shared.choices.size
-  require is_justified(catalog.members, layout.placements, rank, shared.choices[rank])
+  require are_deciders(deciders, catalog.members, own_choices)
+  require is_justified(catalog.members, layout.placements, rank, own_choices[deciders[rank]])
   require has_overruler_of(
-    tree.overrulers, sets, catalog.ranking, layout.placements, shared.overrulers, rank,
+    tree.overrulers, sets, catalog.ranking, layout.placements, deciders, rank,
   )
 
   claim tree.names_overruler(sets, position, on_conflict)
 
-  if shared.overrulers[rank] is some(first) { first_copy_by_name(sets, catalog, first, rank) }
+  first_copy_by_name(sets, catalog, rank)
 }
 
 // A set follows the first in the ranking that has its members.
