@@ -132,6 +132,7 @@ pub fn Mend.graft(self, edit forest: Forest) -> Size {
     forest.holds(result, item) == (old forest).covers(@piece, item)
   }
 
+  claim identical(beneath(forest, result), @items(old forest))
   claim forest.groups.size == old forest.groups.size
     or (result == old forest.groups.size and forest.groups.size == result + 1)
 

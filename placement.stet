@@ -2,7 +2,7 @@
 // ever taken out, so a set can only give way to a stronger one. Items are numbers here, and a set
 // is known by its rank.
 
-part proofs/makers
+part proofs/makers, proofs/placing
 
 import ./crossing { Crossing, are_numbered, cross, explain }
 import ./forest { Forest, Pieces }
@@ -74,13 +74,17 @@ pub spec fn is_in_tree(placements: [Placement], rank: Int) -> Bool {
   placements.get(rank) is some(:kept(_) | :mended(_, _) | :split(_, _))
 }
 
-// The set at this rank was kept as the group or mended into it, or has it as a piece.
-pub spec fn owns(placements: [Placement], rank: Int, group: Size) -> Bool {
-  match placements.get(rank) {
-    some(:kept(own) | :mended(own, _)) => own == group
-    some(:split(pieces, _)) => pieces.has(group)
-    else => false
+// The set was kept as the group or mended into it, or has it as a piece.
+pub spec fn Placement.has(self, group: Size) -> Bool {
+  match self {
+    :kept(own) | :mended(own, _) => own == group
+    :split(pieces, _) => pieces.has(group)
+    :set_aside(_) | :empty => false
   }
+}
+
+pub spec fn owns(placements: [Placement], rank: Int, group: Size) -> Bool {
+  placements.get(rank) is some(placement) and placement.has(group)
 }
 
 // The set at this rank has a group that crosses `set`.
@@ -174,6 +178,28 @@ pub spec fn is_mended_if_allowed(
   }
 }
 
+// The sets that have been placed so far follow all of those rules.
+pub spec fn are_well_placed(
+  forest: Forest,
+  placements: [Placement],
+  sets: [Set<Size>],
+  choices: [OnConflict],
+  allowance: Int,
+) -> Bool {
+  placements.size <= sets.size and choices.size == sets.size and every rank in 0..placements.size {
+    is_exact(forest, sets[rank], placements[rank])
+      and is_justified(sets, placements, rank, choices[rank])
+      and is_forced(forest, placements, rank, sets[rank])
+      and is_mended_if_allowed(forest, placements, rank, sets[rank], allowance)
+  }
+}
+
+pub spec fn Layout.owns_every_group(self) -> Bool {
+  every group in 0..@forest.groups.size {
+    any rank in 0..@placements.size { owns(@placements, rank, group) }
+  }
+}
+
 // `choices` says what to do with each set, if it has to give way and isn't mended.
 pub fn lay_out(
   sets: [Set<Size>],
@@ -183,108 +209,67 @@ pub fn lay_out(
 ) -> Layout {
   proved require are_numbered(sets, item_count) and choices.size == sets.size
   claim result.forest.homes.size == item_count and result.placements.size == sets.size
-  claim every rank, set in sets { is_exact(result.forest, set, result.placements[rank]) }
-  claim every rank in 0..sets.size { is_justified(sets, result.placements, rank, choices[rank]) }
-  claim every rank, set in sets { is_forced(result.forest, result.placements, rank, set) }
-  claim every rank, set in sets {
-    is_mended_if_allowed(result.forest, result.placements, rank, set, allowance)
-  }
-
-  claim every group in 0..result.forest.groups.size {
-    any rank in 0..sets.size { owns(result.placements, rank, group) }
-  }
+  claim are_well_placed(result.forest, result.placements, sets, choices, allowance)
+  claim result.owns_every_group()
 
   var forest = Forest.new(item_count), placements = List<Placement>()
 
   // For each group, the set that it was made for.
   var makers = List<Size>()
-  for rank, set in sets {
+  for rank, choice in choices {
     invariant forest.homes.size == item_count and placements.size == rank
-    invariant every done in 0..rank { is_exact(forest, sets[done], placements[done]) }
-    invariant every done in 0..rank { is_justified(sets, placements, done, choices[done]) }
-    invariant makers.size == forest.groups.size and every group, maker in makers {
-      maker < rank and is_in_tree(placements, maker) and stands_for(forest, group, sets[maker])
-    }
-
-    invariant are_first_owners(makers, placements)
-    invariant every done in 0..rank { is_forced(forest, placements, done, sets[done]) }
-
-    // Later groups are weaker sets', so they have no bearing on an earlier mend.
-    invariant every done in 0..rank {
-      is_mended_if_allowed(forest, placements, done, sets[done], allowance)
-    }
+    invariant are_well_placed(forest, placements, sets, choices, allowance)
+    invariant are_makers(makers, forest, sets) and are_first_owners(makers, placements)
 
     spec before = forest
-    spec earlier = placements
-    pieces = forest.cut(set)
-    proof forest.under_places(pieces)
-    if forest.oldest_crossed(pieces) is some(crossed) {
-      prove every group in 0..crossed + 1 {
-        forest.crosses(group, set) == forest.separates(group, pieces)
-      } by {
-        forest.crossed_is_separating(set, pieces, group)
-      }
-
-      proof crosses_maker(forest, crossed, sets[makers[crossed]], set)
-      crossing = explain(sets, makers[crossed], rank)
-      found = mend_within(forest, set, allowance)
-      placements.push(match (found, choices[rank]) {
-        (some(mend), _) => :mended(mend.graft(edit forest), crossing)
-        (none, :set_aside) => :set_aside(crossing)
-        (none, :split) => :split(forest.graft_all(pieces), crossing)
-      })
-
-      prove if placements[rank] is :mended(group, _) {
-        found is some(mend) and identical(beneath(forest, group), mend.items(before))
-      } by {
-        if placements[rank] is :mended(group, _) and found is some(mend) {
-          grafted_items(before, forest, mend, group)
-        }
-      }
-
-      proof new_is_forced(before, forest, placements, makers, set, pieces, crossed)
-    } else if pieces.is_empty() {
-      placements.push(:empty)
-    } else {
-      placements.push(:kept(forest.graft(pieces.key_at(0), pieces.value_at(0))))
-    }
-
-    prove forest.extends(before)
-    prove is_exact(forest, set, placements[rank])
-    prove every done in 0..rank { is_exact(forest, sets[done], placements[done]) } by {
-      stays_exact(before, forest, sets[done], placements[done])
-    }
-
-    prove every group, maker in makers { stands_for(forest, group, sets[maker]) } by {
-      keeps_standing_for(before, forest, group, sets[maker])
-    }
-
-    prove every group in before.groups.size..forest.groups.size {
-      stands_for(forest, group, set)
-    } by {
-      if placements[rank] is :mended(_, _) {
-        mend_stands_for(before, forest, group, set)
-      } else {
-        piece_stands_for(before, forest, group, set, pieces)
-      }
-    }
-
-    prove every done in 0..rank {
-      is_mended_if_allowed(forest, placements, done, sets[done], allowance)
-    } by {
-      stays_mended(before, forest, earlier, placements, makers, done, sets[done], allowance)
-    }
-
-    proof new_is_mended(before, forest, placements, makers, set, allowance)
-
-    prove every done in 0..rank { is_forced(forest, placements, done, sets[done]) } by {
-      stays_forced(before, forest, earlier, placements, makers, done, sets[done])
-    }
-
     spec old_makers = makers
+    placement = place(edit forest, makers, sets, rank, choice, allowance)
+    proof one_more_placed(before, forest, placements, placement, makers, sets, choices, allowance)
     makers.grow_to(forest.groups.size, rank)
-    proof one_more_owner(old_makers, makers, earlier, placements)
+    proof more_makers(before, forest, old_makers, makers, sets, rank)
+    proof one_more_owner(old_makers, makers, placements, placements + [placement])
+    placements.push(placement)
   }
 
   Layout { forest, placements }
+}
+
+// Decides what becomes of the set at this rank, and adds any groups that it needs. The forest has
+// just the stronger sets' groups.
+fn place(
+  edit forest: Forest,
+  makers: [Size],
+  sets: [Set<Size>],
+  rank: Size,
+  choice: OnConflict,
+  allowance: Int,
+) -> Placement {
+  proved require are_numbered(sets, forest.homes.size) and rank < sets.size
+  proved require are_makers(makers, forest, sets) and every maker in makers { maker < rank }
+  claim is_exact(forest, sets[rank], result)
+  claim grew_for(old forest, forest, sets[rank], result)
+  claim blames_oldest(old forest, makers, sets, rank, result)
+  claim gave_way_by_rule(old forest, forest, sets[rank], choice, allowance, result)
+
+  set = sets[rank]
+  pieces = forest.cut(set)
+  spec before = forest
+  proof forest.under_places(pieces)
+  placement: Placement = if forest.oldest_crossed(pieces) is some(crossed) {
+    proof crosses_maker(forest, crossed, sets[makers[crossed]], set, pieces)
+    crossing = explain(sets, makers[crossed], rank)
+    match (mend_within(forest, set, allowance), choice) {
+      (some(mend), _) => :mended(mend.graft(edit forest), crossing)
+      (none, :set_aside) => :set_aside(crossing)
+      (none, :split) => :split(forest.graft_all(pieces), crossing)
+    }
+  } else if pieces.is_empty() {
+    :empty
+  } else {
+    :kept(forest.graft(pieces.key_at(0), pieces.value_at(0)))
+  }
+
+  proof pieces_are_cut_off(before, forest, set, pieces)
+  proof new_groups_stand_for(before, forest, set, pieces)
+  placement
 }

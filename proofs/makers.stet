@@ -2,6 +2,13 @@
 
 part of placement
 
+// There's a maker for each group, which can be blamed in its place.
+spec fn are_makers(makers: [Size], forest: Forest, sets: [Set<Size>]) -> Bool {
+  makers.size == forest.groups.size and every group, maker in makers {
+    maker < sets.size and stands_for(forest, group, sets[maker])
+  }
+}
+
 proof fn stays_exact(before: Forest, after: Forest, set: Set<Size>, placement: Placement) {
   require after.extends(before) and is_exact(before, set, placement)
   claim is_exact(after, set, placement)
@@ -39,21 +46,7 @@ proof fn piece_is_made_for(
     after.crosses(older, set) == before.crosses(older, set)
   }
 
-  prove every a: Size? {
-    every b: Size? {
-      every x: Size {
-        every y: Size {
-          if a != b and before.is_at(pieces, a, x) and before.is_at(pieces, b, y) {
-            any older in 0..group {
-              after.crosses(older, set) and after.holds(older, x) != after.holds(older, y)
-            }
-          }
-        }
-      }
-    }
-  } by {
-    before.cut_for_a_reason(set, pieces, a, b)
-  }
+  pieces_are_cut_off(before, after, set, pieces)
 }
 
 // Any set whose oldest crossed group is this one crosses the maker too, as it was given.
@@ -70,9 +63,25 @@ spec fn is_oldest_crossed(forest: Forest, group: Int, set: Set<Size>) -> Bool {
     and every older in 0..group { not forest.crosses(older, set) }
 }
 
-proof fn crosses_maker(forest: Forest, group: Size, maker: Set<Size>, set: Set<Size>) {
-  require stands_for(forest, group, maker) and is_oldest_crossed(forest, group, set)
-  claim cross(maker, set)
+// The group is the oldest that separates the set's pieces.
+proof fn crosses_maker(
+  forest: Forest,
+  group: Size,
+  maker: Set<Size>,
+  set: Set<Size>,
+  pieces: Pieces,
+) {
+  require stands_for(forest, group, maker) and group < forest.groups.size
+  require forest.is_cut(set, pieces) and every item in set { item < forest.homes.size }
+  require forest.separates(group, pieces)
+    and every older in 0..group { not forest.separates(older, pieces) }
+  claim is_oldest_crossed(forest, group, set) and cross(maker, set)
+
+  prove every older in 0..group + 1 {
+    forest.crosses(older, set) == forest.separates(older, pieces)
+  } by {
+    forest.crossed_is_separating(set, pieces, older)
+  }
 }
 
 proof fn keeps_standing_for(before: Forest, after: Forest, group: Size, maker: Set<Size>) {
@@ -150,12 +159,6 @@ proof fn crossed_as_before(before: Forest, after: Forest, items: [Int]) {
   }
 }
 
-proof fn grafted_items(before: Forest, after: Forest, mend: Mend, group: Size) {
-  require after.extends(before)
-    and every item: Size { after.holds(group, item) == before.covers(mend.piece, item) }
-  claim identical(beneath(after, group), mend.items(before))
-}
-
 // A group's maker is the first set that owns it, and older groups have earlier makers.
 spec fn are_first_owners(makers: [Size], placements: [Placement]) -> Bool {
   (every group: Size {
@@ -231,31 +234,27 @@ proof fn stays_forced(
   }
 }
 
-// The last placement is for a set whose oldest crossed group was `crossed`.
+// The last placement is for this set.
 proof fn new_is_forced(
   before: Forest,
   after: Forest,
   placements: [Placement],
   makers: [Size],
   set: Set<Size>,
-  pieces: Pieces,
-  crossed: Size,
 ) {
-  require placements.size > 0 and after.extends(before) and before.is_cut(set, pieces)
+  require placements.size > 0 and after.extends(before)
 
   spec rank = placements.size - 1
 
-  require are_first_owners(makers, placements[..rank])
-    and crossed < makers.size
-    and makers.size == before.groups.size
-  require before.crosses(crossed, set)
-    and every older in 0..crossed { not before.crosses(older, set) }
+  require are_first_owners(makers, placements[..rank]) and makers.size == before.groups.size
   require if placements[rank] is :mended(_, crossing) | :split(_, crossing) | :set_aside(crossing) {
-    crossing.stronger == makers[crossed]
+    any group in 0..makers.size {
+      makers[group] == crossing.stronger and is_oldest_crossed(before, group, set)
+    }
   }
 
   require if placements[rank] is :split(groups, _) {
-    every group in groups { after.is_one_piece(group, before, pieces) }
+    every group in groups { is_cut_off(before, after, group, set) }
   }
 
   claim is_forced(after, placements, rank, set)
@@ -270,20 +269,21 @@ proof fn new_is_forced(
     }
   }
 
-  prove is_in_way(after, placements, makers[crossed], set)
-  prove every earlier in 0..makers[crossed] { not is_in_way(after, placements, earlier, set) }
-  prove every a: Size? {
-    every b: Size? {
-      every x: Size {
-        every y: Size {
-          if a != b and before.is_at(pieces, a, x) and before.is_at(pieces, b, y) {
-            are_parted(after, placements, rank, set, x, y)
-          }
+  if placements[rank] is :mended(_, crossing) | :split(_, crossing) | :set_aside(crossing) {
+    prove is_in_way(after, placements, crossing.stronger, set)
+    prove every earlier in 0..crossing.stronger { not is_in_way(after, placements, earlier, set) }
+  }
+
+  prove every group in 0..before.groups.size {
+    every a: Size {
+      every b: Size {
+        if before.crosses(group, set) and before.holds(group, a) != before.holds(group, b) {
+          are_parted(after, placements, rank, set, a, b)
         }
       }
     }
   } by {
-    before.cut_for_a_reason(set, pieces, a, b)
+    prove makers[group] < rank and owns(placements, makers[group], group)
   }
 }
 
