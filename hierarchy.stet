@@ -7,6 +7,7 @@ part conflicts
 part laws
 part outline
 part rules
+part proofs/arranging
 part proofs/choices
 part proofs/corrections
 part proofs/cuts
@@ -20,7 +21,8 @@ import ./copies { are_copies, are_deciders, decided_choices, find_deciders, firs
 import ./crossing { Crossing, are_all_crossings, cross, crossings }
 import ./forest { Forest, count_part, is_within, within_is_smaller }
 import ./placement {
-  Layout, Placement, are_real, is_exact, is_forced, is_justified, is_mended_if_allowed, lay_out,
+  Layout, Placement, are_real, are_well_placed, is_exact, is_forced, is_justified,
+  is_mended_if_allowed, lay_out,
 }
 import ./mend { additions, beneath, drops, is_in, those }
 
@@ -112,27 +114,12 @@ pub fn arrange<Item: Key + Copy + Owned>(
     result.accounts_for(sets, on_conflict) and result.mends(sets, allowance)
   }
 
-  claim if succeeds and allowance <= 0 {
-    result.arranges(sets, on_conflict) and every group in result.groups { group.mended.is_empty() }
-  }
-
-  claim if succeeds {
-    every position in 0..sets.size { result.names_overruler(sets, position, on_conflict) }
-  }
-
+  claim if succeeds { result.names_overrulers(sets, on_conflict) }
   claim if succeeds { result.lists_strongest_first(sets) }
-  claim if succeeds {
-    every group in result.groups {
-      group.names.size + group.piece_of.size + group.mended.size > 0
-    }
-  }
-
-  claim if succeeds {
-    every item: Item {
-      result.unplaced.count_of(item) == Int(result.is_left_out(item, sets))
-        and result.unplaced.has(item)
-          == (result.group_of(item) is none and any set in sets { set.items.has(item) })
-    }
+  claim if succeeds { result.labels_every_group() }
+  claim if succeeds { result.lists_unplaced(sets) }
+  claim if succeeds and allowance <= 0 {
+    result.arranges(sets, on_conflict) and result.has_no_mends()
   }
 
   catalog = Catalog.new(sets)
@@ -141,38 +128,10 @@ pub fn arrange<Item: Key + Copy + Owned>(
   choices = decided_choices(own_choices, deciders)
   layout = lay_out(catalog.members, catalog.items.size, choices, allowance)
   tree = assemble(sets, catalog, layout, deciders)
-  prove every rank, position in catalog.ranking {
-    tree.outcomes.get(sets[position].name) is some(outcome)
-      and tree.has_members_of(sets[position], outcome)
-      and tree.gave_way_fairly(sets, position, outcome, on_conflict)
-      and tree.gave_way_least(sets, position, outcome)
-      and tree.was_mended_if_allowed(sets, position, outcome, allowance)
-  } by {
-    members_by_name(tree, sets, catalog, layout, rank)
-    choice_by_name(sets, catalog, on_conflict, own_choices, deciders, rank)
-    conflict_by_name(tree, sets, catalog, layout, rank, on_conflict, choices[rank])
-    cut_by_name(tree, sets, catalog, layout, rank)
-    mend_by_name(tree, sets, catalog, layout, rank, allowance)
-  }
-
-  prove every rank, position in catalog.ranking {
-    tree.names_overruler(sets, position, on_conflict)
-  } by {
-    overruler_by_name(tree, sets, catalog, layout, on_conflict, own_choices, deciders, rank)
-  }
-
-  proof outcomes_by_strength(tree, sets, catalog, layout)
-  proof tree.nothing_mended(sets, allowance)
-  proof each_group_has_a_label(tree, sets, catalog, layout)
-  prove every item: Item {
-    tree.unplaced.count_of(item) == Int(tree.is_left_out(item, sets))
-      and tree.unplaced.has(item)
-        == (tree.group_of(item) is none and any set in sets { set.items.has(item) })
-  } by {
-    known_if_in_a_set(sets, catalog, item)
-    tree.placed_by_a_set(sets, on_conflict, item)
-  }
-
+  proof rules_by_name(
+    tree, sets, catalog, layout, on_conflict, own_choices, deciders, choices, allowance,
+  )
+  proof lists_by_name(tree, sets, catalog, layout, on_conflict, allowance)
   tree
 }
 

@@ -267,6 +267,14 @@ pub spec fn Hierarchy.is_overruled(self, set: NamedSet<Item>, on_conflict: OnCon
   }
 }
 
+pub spec fn Hierarchy.names_overrulers(
+  self,
+  sets: [NamedSet<Item>],
+  on_conflict: OnConflict,
+) -> Bool {
+  every position in 0..sets.size { @names_overruler(sets, position, on_conflict) }
+}
+
 // The tree has a name for the end of this set's note exactly if the set was overruled. It's that of
 // the strongest set with the same members, which is never the set itself.
 pub spec fn Hierarchy.names_overruler(
@@ -451,6 +459,17 @@ pub spec fn is_listed_before<Item: Equal + Owned>(items: [Item], a: Item, b: Ite
   }
 }
 
+// `unplaced` has each of the sets' items that's in no group, once, and no other. Those are the ones
+// that were left out.
+pub spec fn Hierarchy.lists_unplaced(self, sets: [NamedSet<Item>]) -> Bool {
+  every item: Item { @lists_if_unplaced(item, sets) }
+}
+
+pub spec fn Hierarchy.lists_if_unplaced(self, item: Item, sets: [NamedSet<Item>]) -> Bool {
+  @unplaced.count_of(item) == Int(@is_left_out(item, sets))
+    and @unplaced.has(item) == (@group_of(item) is none and any set in sets { set.items.has(item) })
+}
+
 // The item is in some of the sets. All of those were set aside or dropped it, and none added it.
 pub spec fn Hierarchy.is_left_out(self, item: Item, sets: [NamedSet<Item>]) -> Bool {
   (any set in sets { set.items.has(item) }) and every set in sets { not @places(set, item) }
@@ -476,6 +495,16 @@ pub spec fn Hierarchy.lists_strongest_first(self, sets: [NamedSet<Item>]) -> Boo
         if is_stronger(sets, a, b) { comes_before(@outcomes, sets[a].name, sets[b].name) }
       }
     }
+}
+
+pub spec fn Hierarchy.labels_every_group(self) -> Bool {
+  every group in @groups {
+    group.names.size + group.piece_of.size + group.mended.size > 0
+  }
+}
+
+pub spec fn Hierarchy.has_no_mends(self) -> Bool {
+  every group in @groups { group.mended.is_empty() }
 }
 
 // A group's `names` are the sets that were kept as it, its `piece_of` those that have it as a

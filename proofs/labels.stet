@@ -99,14 +99,8 @@ proof fn each_group_has_a_label<Item: Key + Copy + Owned>(
   catalog: Catalog<Item>,
   layout: Layout,
 ) {
-  require is_assembled(tree, sets, catalog, layout)
-  require every group in 0..layout.forest.groups.size {
-    any rank in 0..sets.size { placement.owns(layout.placements, rank, group) }
-  }
-
-  claim every group in tree.groups {
-    group.names.size + group.piece_of.size + group.mended.size > 0
-  }
+  require is_assembled(tree, sets, catalog, layout) and layout.owns_every_group()
+  claim tree.labels_every_group()
 
   prove every id, group in tree.groups {
     every rank, position in catalog.ranking {
@@ -140,10 +134,7 @@ proof fn Hierarchy.placed_by_a_set(
   item: Item,
 ) {
   require @accounts_for(sets, on_conflict) and @lists_strongest_first(sets)
-  require every group in @groups {
-    group.names.size + group.piece_of.size + group.mended.size > 0
-  }
-
+  require @labels_every_group()
   claim (@items.position(item) is some(number) and @forest.homes[number] is not none)
     == any set in sets { @places(set, item) }
 
@@ -168,9 +159,7 @@ proof fn Hierarchy.placed_by_a_set(
 
 proof fn Hierarchy.nothing_mended(self, sets: [NamedSet<Item>], allowance: Int) {
   require @mends(sets, allowance) and @lists_strongest_first(sets)
-  claim if allowance <= 0 {
-    @mends(sets, 0) and every group in @groups { group.mended.is_empty() }
-  }
+  claim if allowance <= 0 { @mends(sets, 0) and @has_no_mends() }
 
   prove every id, group in @groups {
     if group.mended.size > 0 { allowance > 0 }

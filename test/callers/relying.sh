@@ -20,6 +20,17 @@ fn arranged(sets: [NamedSet<Item>], on_conflict: OnConflict, allowance: Int) -> 
   }
 
   claim if succeeds {
+    every item: Item {
+      result.unplaced.has(item)
+        == (result.group_of(item) is none and any set in sets { set.items.has(item) })
+    }
+  }
+
+  claim if succeeds {
+    every group in result.groups { group.names.size + group.piece_of.size + group.mended.size > 0 }
+  }
+
+  claim if succeeds {
     every position in 0..sets.size { result.names_overruler(sets, position, on_conflict) }
   }
 
