@@ -145,9 +145,9 @@ fn add_labels<Item: Owned>(edit groups: [Group<Item>], outcomes: Map<Text, Outco
           and group.mended.has(name)
             == (is_before(outcomes, name, at) and is_mended_into(outcomes, name, id))
       })
-        and follow(group.names, outcomes)
-        and follow(group.piece_of, outcomes)
-        and follow(group.mended, outcomes)
+        and are_in_outcome_order(group.names, outcomes)
+        and are_in_outcome_order(group.piece_of, outcomes)
+        and are_in_outcome_order(group.mended, outcomes)
     }
 
     name = outcomes.key_at(at)

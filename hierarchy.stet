@@ -7,6 +7,7 @@ part conflicts
 part laws
 part outline
 part rules
+part superseded
 part proofs/arranging
 part proofs/choices
 part proofs/corrections

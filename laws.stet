@@ -160,8 +160,10 @@ pub proof fn Hierarchy.pieces_are_fewest(
   }
 }
 
-// What becomes of a set depends only on itself and the stronger sets, with their choices. It makes
-// no difference whether a choice was a set's own, or was passed for the whole arrangement.
+// This is the law to rely on about weaker sets. What becomes of a set, and how it's mended or cut,
+// depends only on itself and the stronger sets, with their choices. So adding, removing, changing
+// or reordering weaker sets has no effect on it. Nor does it matter whether a choice was a set's
+// own, or was passed for the whole arrangement.
 pub proof fn Hierarchy.same_choices_agree(
   self,
   sets: [NamedSet<Item>],
@@ -207,49 +209,6 @@ pub proof fn Hierarchy.same_choices_agree(
   }
 }
 
-// Adding, removing, changing or reordering weaker sets has no effect on what becomes of a set, or
-// on how it's mended or cut.
-pub proof fn Hierarchy.weaker_sets_change_no_mend(
-  self,
-  sets: [NamedSet<Item>],
-  ranking: [Size],
-  other: Hierarchy<Item>,
-  others: [NamedSet<Item>],
-  other_ranking: [Size],
-  on_conflict: OnConflict,
-  allowance: Int,
-  count: Size,
-) {
-  require @accounts_for(sets, on_conflict) and other.accounts_for(others, on_conflict)
-  require @mends(sets, allowance) and other.mends(others, allowance)
-  require share_strongest(sets, ranking, others, other_ranking, count)
-  require choose_alike(sets, ranking, others, other_ranking, on_conflict, on_conflict, count)
-  claim every rank in 0..count { @agrees_with(other, sets[ranking[rank]].name) }
-
-  @same_choices_agree(
-    sets, ranking, other, others, other_ranking, on_conflict, on_conflict, allowance, count,
-  )
-}
-
-// The same, for sets that were arranged with no allowance.
-pub proof fn Hierarchy.weaker_sets_change_nothing(
-  self,
-  sets: [NamedSet<Item>],
-  ranking: [Size],
-  other: Hierarchy<Item>,
-  others: [NamedSet<Item>],
-  other_ranking: [Size],
-  on_conflict: OnConflict,
-  count: Size,
-) {
-  require @arranges(sets, on_conflict) and other.arranges(others, on_conflict)
-  require share_strongest(sets, ranking, others, other_ranking, count)
-  require choose_alike(sets, ranking, others, other_ranking, on_conflict, on_conflict, count)
-  claim every rank in 0..count { @agrees_with(other, sets[ranking[rank]].name) }
-
-  @weaker_sets_change_no_mend(sets, ranking, other, others, other_ranking, on_conflict, 0, count)
-}
-
 // Changing the choice of the set at this rank has no effect on any stronger set, or on whether the
 // set itself is kept whole or mended.
 pub proof fn Hierarchy.a_choice_changes_no_fit(
@@ -269,7 +228,9 @@ pub proof fn Hierarchy.a_choice_changes_no_fit(
   claim every stronger in 0..rank { @agrees_with(other, sets[ranking[stronger]].name) }
   claim @fits_as_in(other, sets[ranking[rank]].name)
 
-  @weaker_sets_change_no_mend(sets, ranking, other, others, ranking, on_conflict, allowance, rank)
+  @same_choices_agree(
+    sets, ranking, other, others, ranking, on_conflict, on_conflict, allowance, rank,
+  )
   @next_fits_alike(sets, ranking, other, others, ranking, on_conflict, on_conflict, rank, allowance)
 }
 

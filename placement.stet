@@ -36,19 +36,18 @@ pub spec fn is_exact(forest: Forest, set: Set<Size>, placement: Placement) -> Bo
   }
 }
 
-// The set gave way as the caller chose, and to a stronger set that it crosses and that's in the
-// tree.
+// If the set gave way, it was to a stronger set that it crosses and that's in the tree. If it was
+// split or set aside, that followed `choice`, which may be a stronger copy's and not its own.
 pub spec fn is_justified(
   sets: [Set<Size>],
   placements: [Placement],
   rank: Int,
-  on_conflict: OnConflict,
+  choice: OnConflict,
 ) -> Bool {
   match placements.get(rank) {
     some(:mended(_, crossing)) => blames(sets, placements, rank, crossing)
-    some(:split(_, crossing)) => on_conflict is :split and blames(sets, placements, rank, crossing)
-    some(:set_aside(crossing)) =>
-      on_conflict is :set_aside and blames(sets, placements, rank, crossing)
+    some(:split(_, crossing)) => choice is :split and blames(sets, placements, rank, crossing)
+    some(:set_aside(crossing)) => choice is :set_aside and blames(sets, placements, rank, crossing)
     else => true
   }
 }

@@ -198,11 +198,6 @@ pub spec fn Hierarchy.are_parted(
   }
 }
 
-// This is how the sets are arranged with no allowance.
-pub spec fn Hierarchy.arranges(self, sets: [NamedSet<Item>], on_conflict: OnConflict) -> Bool {
-  @accounts_for(sets, on_conflict) and @mends(sets, 0)
-}
-
 // The sets that were mended are those that the allowance covers, and each got its best mend.
 pub spec fn Hierarchy.mends(self, sets: [NamedSet<Item>], allowance: Int) -> Bool {
   every position, set in sets {
@@ -240,7 +235,8 @@ pub spec fn Hierarchy.has_members_of(self, set: NamedSet<Item>, outcome: Outcome
   }
 }
 
-// If the set at this position gave way, it did so as the caller chose, and for a good reason.
+// If the set at this position gave way, it had a good reason. If it was split or set aside, that
+// was the choice of the strongest set with its members, which may have overruled its own.
 pub spec fn Hierarchy.gave_way_fairly(
   self,
   sets: [NamedSet<Item>],
@@ -520,9 +516,9 @@ pub spec fn are_labeled<Item: Owned>(
         and group.piece_of.has(name) == has_piece(outcomes, name, id)
         and group.mended.has(name) == is_mended_into(outcomes, name, id)
     })
-      and follow(group.names, outcomes)
-      and follow(group.piece_of, outcomes)
-      and follow(group.mended, outcomes)
+      and are_in_outcome_order(group.names, outcomes)
+      and are_in_outcome_order(group.piece_of, outcomes)
+      and are_in_outcome_order(group.mended, outcomes)
   }
 }
 
@@ -550,7 +546,11 @@ pub spec fn has_piece<Item: Owned>(
   outcomes.get(name) is some(:split(pieces, _)) and pieces.has(group)
 }
 
-pub spec fn follow<Item: Owned>(names: [Text], outcomes: Map<Text, Outcome<Item>>) -> Bool {
+// The names are in the order of their outcomes, so none is repeated.
+pub spec fn are_in_outcome_order<Item: Owned>(
+  names: [Text],
+  outcomes: Map<Text, Outcome<Item>>,
+) -> Bool {
   every later in 0..names.size {
     every earlier in 0..later { comes_before(outcomes, names[earlier], names[later]) }
   }
