@@ -27,14 +27,19 @@ pub spec fn is_linked(groups: [Node], homes: [Size?]) -> Bool {
     }
 }
 
-// The top of the tree counts as larger than any group.
+// The top of the tree counts as larger than any group, whose size is a Size.
+const top_size = 2 * Size.largest()
+
 pub spec fn size_at(groups: [Node], place: Size?) -> Int {
-  if place is some(id) and id < groups.size { groups[id].size } else { 1 << 57 }
+  if place is some(id) and id < groups.size { groups[id].size } else { top_size }
 }
+
+// This shrinks with each step from a group to its parent, which shows that a climb ends.
+pub spec fn room_above(groups: [Node], place: Size?) -> Int { top_size - size_at(groups, place) }
 
 // Following parents from `place` reaches `outer`.
 pub spec fn is_within(groups: [Node], place: Size?, outer: Int) -> Bool {
-  decreases (1 << 57) - size_at(groups, place)
+  decreases room_above(groups, place)
 
   inner = place else return false
   if inner >= groups.size { return false }
@@ -170,7 +175,7 @@ fn Forest.merge_upward(self, edit pieces: Pieces, from: Size?) {
   var place = from
   while place is some(group) and pieces[place].size == @groups[group].size {
     invariant @are_pieces(pieces) and pieces.has(place) and @leave_room(pieces, place)
-    decreases (1 << 57) - size_at(@groups, place)
+    decreases room_above(@groups, place)
 
     @promote(edit pieces, group)
     place = @groups[group].parent
@@ -324,7 +329,7 @@ pub fn Forest.members(self) -> List<List<Size>> {
         }
       }
 
-      decreases (1 << 57) - size_at(@groups, place)
+      decreases room_above(@groups, place)
 
       proof within_is_smaller(@groups, @groups[group].parent, group)
       members[group].push(item)
@@ -445,7 +450,7 @@ fn Forest.meet(self, a: Size?, b: Size?) -> (Size?, Size?) {
       low == a and high == b
     }
 
-    decreases (1 << 58) - size_at(@groups, low) - size_at(@groups, high)
+    decreases room_above(@groups, low) + room_above(@groups, high)
 
     // A parent is larger than its children, so the smaller of the two is below where they meet.
     if @is_smaller(high, low) { swap(edit low, edit high) }

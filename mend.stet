@@ -7,7 +7,8 @@
 part proofs/mends, proofs/tallies
 
 import ./forest {
-  Forest, Piece, count_part, count_union, is_within, one_chain, size_at, within_is_smaller,
+  Forest, Piece, count_part, count_union, is_within, one_chain, room_above, size_at,
+  within_is_smaller,
 }
 
 // The set becomes this piece, which is directly under `place`, and may fill it.
@@ -31,7 +32,9 @@ pub spec fn beneath(forest: Forest, group: Int) -> List<Int> {
   those(forest.homes.size, item => forest.holds(group, item))
 }
 
-pub spec fn is_in(set: Set<Size>, item: Int) -> Bool { 0 <= item < 1 << 56 and set.has(item) }
+pub spec fn is_in(set: Set<Size>, item: Int) -> Bool {
+  0 <= item < Size.largest() and set.has(item)
+}
 
 // How many items `set` has to add to become `other`, where all are numbered below `count`.
 pub spec fn additions(count: Int, set: Set<Size>, other: [Int]) -> Int {
@@ -280,7 +283,7 @@ fn reached(forest: Forest, set: Set<Size>) -> List<Size> {
 
       invariant forest.homes[item] == place or is_covered(forest, set, seen, forest.homes[item])
       invariant if place is some(next) { next < forest.groups.size and forest.holds(next, item) }
-      decreases (1 << 57) - size_at(forest.groups, place)
+      decreases room_above(forest.groups, place)
 
       proof one_child(forest, group, item)
       seen.add(group)
@@ -352,7 +355,7 @@ fn tally_up(forest: Forest, set: Set<Size>, groups: [Size]) -> Tallies {
 
 // Counts an item or a group that's directly under the place, and has `size` items in all.
 fn add(edit tallies: Tallies, place: Size?, held: Share, size: Size) {
-  proved require tally_at(tallies, place).is_small() and 0 <= held.count <= 1 << 56
+  proved require tally_at(tallies, place).is_small() and 0 <= held.count <= Size.largest()
   claim are_added_to(tallies, old tallies, place, held, size)
 
   edit tally = tallies.get_or_insert(place, Tally {})

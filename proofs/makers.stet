@@ -195,7 +195,7 @@ proof fn one_more_owner(
   }
 
   // A lemma's list could be longer than any in code, and have positions that no Size reaches.
-  require grown.size <= 1 << 56
+  require grown.size <= Size.largest()
 
   claim are_first_owners(grown, placements)
 }

@@ -100,7 +100,7 @@ proof fn own_or_in_child(forest: Forest, place: Size?, item: Int) {
 
 proof fn under_a_root(forest: Forest, group: Size) {
   require group < forest.groups.size
-  decreases (1 << 57) - forest.groups[group].size
+  decreases room_above(forest.groups, group)
   claim any root in 0..forest.groups.size {
     forest.groups[root].parent is none and is_within(forest.groups, group, root)
   }

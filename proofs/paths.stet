@@ -3,7 +3,7 @@
 part of forest
 
 pub proof fn within_is_smaller(groups: [Node], place: Size?, outer: Int) {
-  decreases (1 << 57) - size_at(groups, place)
+  decreases room_above(groups, place)
   claim if is_within(groups, place, outer) {
     0 <= outer < groups.size and (place == outer or size_at(groups, place) < groups[outer].size)
   }
@@ -17,7 +17,7 @@ pub proof fn within_is_smaller(groups: [Node], place: Size?, outer: Int) {
 
 // The groups above a place form one chain.
 pub proof fn one_chain(groups: [Node], place: Size?, a: Size, b: Size) {
-  decreases (1 << 57) - size_at(groups, place)
+  decreases room_above(groups, place)
   claim if is_within(groups, place, a) and is_within(groups, a, b) { is_within(groups, place, b) }
   claim if is_within(groups, place, a) and is_within(groups, place, b) {
     is_within(groups, a, b) or is_within(groups, b, a)
@@ -33,7 +33,7 @@ pub proof fn one_chain(groups: [Node], place: Size?, a: Size, b: Size) {
 // A path up to a group starts there, or goes through one of its children.
 pub proof fn Forest.through_a_child(self, place: Size?, group: Size) {
   require group < @groups.size
-  decreases (1 << 57) - size_at(@groups, place)
+  decreases room_above(@groups, place)
   claim is_within(@groups, place, group)
     == (place == group or any child in 0..@groups.size {
       @groups[child].parent == group and is_within(@groups, place, child)

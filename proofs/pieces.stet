@@ -125,7 +125,7 @@ proof fn path_after_graft(
 ) {
   require is_grafted(forest, parent, piece, groups, homes) and is_linked(groups, homes)
   require if place is some(id) { id < forest.groups.size }
-  decreases (1 << 57) - size_at(forest.groups, place)
+  decreases room_above(forest.groups, place)
   claim every id in 0..forest.groups.size {
     is_within(groups, place, id) == is_within(forest.groups, place, id)
   }

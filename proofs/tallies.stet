@@ -80,7 +80,9 @@ spec fn Tally.is_sum(self, before: Tally, held: Share, size: Int) -> Bool {
 }
 
 spec fn Tally.is_small(self) -> Bool {
-  0 <= @held.count <= 1 << 56 and 0 <= @kept.count <= 1 << 56 and 0 <= @size <= 1 << 56
+  0 <= @held.count <= Size.largest()
+    and 0 <= @kept.count <= Size.largest()
+    and 0 <= @size <= Size.largest()
 }
 
 proof fn tally_is_small(
@@ -321,7 +323,7 @@ proof fn seen_above(forest: Forest, set: Set<Size>, seen: Set<Size>, place: Size
   }
 
   require is_covered(forest, set, seen, place) and is_within(forest.groups, place, group)
-  decreases (1 << 57) - size_at(forest.groups, place)
+  decreases room_above(forest.groups, place)
   claim is_covered(forest, set, seen, group)
 
   within_is_smaller(forest.groups, place, group)

@@ -3,7 +3,9 @@
 
 import hierarchy { NamedSet, OnConflict }
 
-pub type Item = Int where 0 <= it <= 7
+// With this few items, the model can try every set of them.
+pub const small_item_count = 8
+pub type Item = Int where 0 <= it < small_item_count
 pub type Priority = Int where -1 <= it <= 1
 
 // With so few items and priorities, generated sets often nest, cross, repeat and tie.
@@ -85,6 +87,9 @@ pub fn bits(items: [Int]) -> Bits {
   all
 }
 
+// The sets of small items are the Bits below this.
+const small_set_count = 1 << small_item_count
+
 pub fn is_subset(inner: Bits, outer: Bits) -> Bool { inner & outer == inner }
 
 fn fits_with(a: Bits, b: Bits) -> Bool { a & b == 0 or is_subset(a, b) or is_subset(b, a) }
@@ -139,8 +144,8 @@ fn size_of(set: Bits) -> Int { u64(set).count_ones() }
 // Tries the sets that fit. `reading` has every item, in the order that settles a tie.
 fn best_mend(members: Bits, stronger: [Fate], reading: [Int]) -> Bits {
   groups = stronger.flat_map(fate => fate.groups)
-  tried = if bits(reading) < 1 << 8 {
-    List.filled_by(1 << 8, set => set)
+  tried = if bits(reading) < small_set_count {
+    List.filled_by(small_set_count, set => set)
   } else {
     likely_mends(members, groups)
   }
@@ -183,7 +188,7 @@ fn likely_mends(members: Bits, groups: [Bits]) -> List<Bits> {
 
 // Tries every part of a set, and returns those that fit and aren't inside another that does.
 fn largest_parts(members: Bits, stronger: [Fate]) -> List<Bits> {
-  if members >= 1 << 8 { return cut_at_borders(members, stronger) }
+  if members >= small_set_count { return cut_at_borders(members, stronger) }
 
   var largest = List<Bits>()
   for part in reverse 1..members + 1 {

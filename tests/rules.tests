@@ -149,7 +149,7 @@ fn expect_outline(tree: Hierarchy<Int>, sets: [NamedSet<Int>], on_conflict: OnCo
 fn expect_rules(
   sets: [NamedSet<Int>],
   on_conflict: OnConflict,
-  item_count: Int = 8,
+  item_count: Int = model.small_item_count,
   allowance: Int = 0,
 ) {
   tree = hierarchy.arrange(sets, on_conflict, allowance)
