@@ -86,6 +86,8 @@ pub fn Catalog.new(sets: [NamedSet<Item>]) -> Catalog<Item> fails DuplicateName 
     spec before = items
     numbers = number(edit items, sets[position].items)
     proof one_more_read(before, items, members, sets, ranking)
+
+    // A user's release needs this step, and a comment keeps it from being pruned.
     prove every done in 0..at {
       is_numbering(members[done], sets[ranking[done]].items, items)
     } by {

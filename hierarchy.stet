@@ -137,6 +137,9 @@ pub fn arrange<Item: Key + Copy + Owned>(
 }
 
 // Returns each set's own choice, or else `on_conflict`, strongest first.
+//
+// Keep this out of `arrange`. Without its `proved require`, a user's release can't prove the index
+// for `claim never panics`, though `stet prove` passes here. Only the scripts in slow/ show that.
 fn choices_by_rank<Item: Owned>(
   sets: [NamedSet<Item>],
   ranking: [Size],

@@ -195,6 +195,7 @@ proof fn one_more_owner(
   }
 
   // A lemma's list could be longer than any in code, and have positions that no Size reaches.
+  // `stet prove` has passed without this line, but a user's `claim terminates` needs it.
   require grown.size <= Size.largest()
 
   claim are_first_owners(grown, placements)

@@ -118,9 +118,12 @@ proof fn members_by_name<Item: Key + Copy + Owned>(
     }
   }
 
+  // A user's release needs this step, and a comment keeps it from being pruned.
   empty_by_number(catalog.members[rank], set.items, catalog.items)
 }
 
+// Keep this lemma, even if `stet prove` passes without it. As a step of `members_by_name`, which
+// knows far more, it was too long a search for users' releases, even with Text items.
 proof fn empty_by_number<Item: Key + Owned>(numbers: Set<Size>, items: [Item], known: Set<Item>) {
   require is_numbering(numbers, items, known)
   claim if numbers.is_empty() { items.is_empty() }

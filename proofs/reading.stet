@@ -21,6 +21,9 @@ spec fn starts_with<Item: Key + Owned>(known: Set<Item>, before: Set<Item>) -> B
 }
 
 // A set keeps its numbers as more items become known.
+//
+// Keep this lemma, even if `stet prove` passes without it. It sees just one set, where a user's
+// release would otherwise search all that's known of the sets, and give up for larger records.
 proof fn stays_numbering<Item: Key + Owned>(
   numbers: Set<Size>,
   items: [Item],

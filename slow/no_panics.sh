@@ -2,7 +2,7 @@
 # Releases a program that claims all that README.md says about ending and not panicking. Run it
 # from the package's folder.
 
-. test/callers/release.sh
+. test/callers/expect_release.sh
 
 # The arguments are a name, the declaration of Item, and an item.
 expect_safe_release() {

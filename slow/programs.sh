@@ -1,7 +1,7 @@
 #!/bin/sh
 # Releases some small programs that use the package. Run it from the package's folder.
 
-. test/callers/release.sh
+. test/callers/expect_release.sh
 
 expect_release person 1 <<'END'
 import local/hierarchy { NamedSet }

@@ -1,9 +1,9 @@
 # A program that relies on what README.md calls proved, for any type of item.
 
-. test/callers/release.sh
+. test/callers/expect_release.sh
 
 # The arguments are a name, the declaration of Item, and an item. The program gets its own copy of
-# `use_laws` from proved.stet, for that Item, so that it relies on every law.
+# every_law.stet, so that it relies on every law for that Item.
 expect_relying_release() {
   expect_release "$1" "1 0" <<END
 import local/hierarchy { Conflict, Hierarchy, NamedSet, OnConflict }
@@ -51,7 +51,7 @@ fn team_of(tree: Hierarchy<Item>, item: Item) -> List<Item> {
   if tree.group_of(item) is some(group) { tree.members(group) } else { [] }
 }
 
-$(sed -n '/^proof fn use_laws/,/^}/p' proved.stet | sed '1s/<.*>//')
+$(grep -v '^import ' every_law.stet)
 
 fn main() {
   item: Item = $3
