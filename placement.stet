@@ -217,7 +217,11 @@ pub fn lay_out(
   var makers = List<Size>()
   for rank, choice in choices {
     invariant forest.homes.size == item_count and placements.size == rank
+
+    // The sets so far follow the rules, whatever has been added since.
     invariant are_well_placed(forest, placements, sets, choices, allowance)
+
+    // The maker of the oldest group in a set's way is the strongest set in its way.
     invariant are_makers(makers, forest, sets) and are_first_owners(makers, placements)
 
     spec before = forest
@@ -226,7 +230,6 @@ pub fn lay_out(
     proof one_more_placed(before, forest, placements, placement, makers, sets, choices, allowance)
     makers.grow_to(forest.groups.size, rank)
     proof more_makers(before, forest, old_makers, makers, sets, rank)
-    proof one_more_owner(old_makers, makers, placements, placements + [placement])
     placements.push(placement)
   }
 

@@ -174,33 +174,6 @@ spec fn are_first_owners(makers: [Size], placements: [Placement]) -> Bool {
     }
 }
 
-proof fn one_more_owner(
-  makers: [Size],
-  grown: [Size],
-  earlier: [Placement],
-  placements: [Placement],
-) {
-  spec rank = earlier.size
-
-  require are_first_owners(makers, earlier)
-    and placements.size == rank + 1
-    and placements[..rank] == earlier
-  require makers.size <= grown.size and grown[..makers.size] == makers
-  require every group: Size {
-    if makers.size <= group < grown.size { grown[group] == rank and owns(placements, rank, group) }
-  }
-
-  require every group: Size {
-    if owns(placements, rank, group) { group < grown.size }
-  }
-
-  // A lemma's list could be longer than any in code, and have positions that no Size reaches.
-  // `stet prove` has passed without this line, but a user's `claim terminates` needs it.
-  require grown.size <= Size.largest()
-
-  claim are_first_owners(grown, placements)
-}
-
 // What's placed later has no bearing on why a set gave way.
 proof fn stays_forced(
   before: Forest,
@@ -217,10 +190,6 @@ proof fn stays_forced(
   require are_first_owners(makers, earlier) and makers.size == before.groups.size
   require is_forced(before, earlier, rank, set)
   claim is_forced(after, placements, rank, set)
-
-  prove every group in 0..before.groups.size {
-    after.crosses(group, set) == before.crosses(group, set)
-  }
 
   prove every done in 0..rank {
     is_in_way(after, placements, done, set) == is_in_way(before, earlier, done, set)
@@ -283,8 +252,6 @@ proof fn new_is_forced(
         }
       }
     }
-  } by {
-    prove makers[group] < rank and owns(placements, makers[group], group)
   }
 }
 

@@ -129,7 +129,6 @@ proof fn one_more_placed(
     stays_mended(before, after, earlier, placements, makers, done, sets[done], allowance)
   }
 
-  prove is_justified(sets, placements, rank, choices[rank])
   new_is_forced(before, after, placements, makers, sets[rank])
   new_is_mended(before, after, placements, makers, sets[rank], allowance)
 }
