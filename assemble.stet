@@ -21,6 +21,7 @@ fn assemble<Item: Key + Copy + Owned>(
     has_overruler_of(result.overrulers, sets, catalog.ranking, layout.placements, deciders, rank)
   }
 
+  overrulers = overrulers_of(sets, catalog.ranking, layout.placements, deciders)
   outcomes = outcomes_of(layout.forest, layout.placements, sets, catalog)
   var groups = groups_of(layout.forest, catalog.items)
   proof outcomes_have_groups(outcomes, sets, catalog, layout)
@@ -32,7 +33,6 @@ fn assemble<Item: Key + Copy + Owned>(
   }
 
   unplaced = homeless(layout.forest, catalog.items)
-  overrulers = overrulers_of(sets, catalog.ranking, layout.placements, deciders)
   Hierarchy {
     groups,
     roots,

@@ -40,6 +40,7 @@ pub fn find_deciders(sets: [Set<Size>], choices: [OnConflict]) -> List<Size> {
 
   spec keys = sets.map(set => set.keys().sorted())
   var firsts = Map<List<Size>, Size>(), deciders = List<Size>()
+  deciders.reserve(sets.size)
   for rank, set in sets {
     // `firsts` has each list of members so far, with the first set that had it.
     invariant every done in 0..rank { firsts.has(keys[done]) }

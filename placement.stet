@@ -212,6 +212,7 @@ pub fn lay_out(
   claim result.owns_every_group()
 
   var forest = Forest.new(item_count), placements = List<Placement>()
+  placements.reserve(sets.size)
 
   // For each group, the set that it was made for.
   var makers = List<Size>()
