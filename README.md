@@ -182,6 +182,7 @@ Such releases are tested with numbers, texts, pairs, lists, variants and records
 - One that says `must not panic` or `must terminate`, since the package keeps its guards and has loops that only its claims show to end. Put `claim never panics` or `claim terminates` on your own function instead. `must only panic explicitly` works.
 - One that claims `terminates` of a function that calls `members` or `outline`.
 - One that claims `never panics` of arranging items of a recursive type, since comparing them could run out of stack. Add `except ["deep values"]`.
+- One whose claim rests on a law that compares two trees: `same_choices_agree`, `a_choice_changes_no_fit`, `one_choice_for_all` or either law in superseded.stet. They're proved here, but a release's search gave up on them for each type of item that was tried.
 - One that keeps a tree in a `const`. Arrange it when the program starts instead.
 
 ## What's checked at run time

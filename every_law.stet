@@ -1,7 +1,9 @@
-// Calls every law, so that proved.stet can have them proved for each kind of item.
+// Reaches every law, so that proved.stet can have them proved for each kind of item.
 //
 // test/callers/relying.sh also pastes this whole file, less its import, into a user's program that
 // declares its own Item. So use only the package's public names here, and call nothing Item.
+// That only shows that a user can call the laws. A release doesn't prove them, since `use_laws`
+// has no claim that rests on them.
 
 import ./hierarchy { Hierarchy, NamedSet, OnConflict }
 

@@ -3,7 +3,7 @@
 . test/callers/expect_release.sh
 
 # The arguments are a name, the declaration of Item, and an item. The program gets its own copy of
-# every_law.stet, so that it relies on every law for that Item.
+# every_law.stet, so that it calls the laws for that Item.
 expect_relying_release() {
   expect_release "$1" "1 0" <<END
 import local/hierarchy { Conflict, Hierarchy, NamedSet, OnConflict }
