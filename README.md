@@ -4,7 +4,7 @@ Tags, mailing lists and saved selections often hide a hierarchy that nobody wrot
 Two sets *cross* if they share an item and each has one that the other lacks. No tree can hold both, so the weaker is set aside or split into pieces that fit, and you get three items that show why. If it nearly fits, it can be mended instead, and you're told which memberships to correct.
 
 ## Using it
-Add it to your project with `stet add PATH_TO_THIS_FOLDER local/hierarchy`.
+Add it to your project with `stet add PATH_TO_THIS_FOLDER local/hierarchy`. Then put this in src/main.stet, and `stet run` prints the text below it.
 
 ```stet
 import local/hierarchy { NamedSet }
@@ -38,7 +38,9 @@ everyone: di
 
 web cut launch in 2
 ```
-demo/main.stet is a longer example. An item can be anything that can be a Map's key, such as a text, a number or a record. A higher `priority` is stronger, and it's 0 if you leave it out. In a tie, the earlier set is stronger.
+Each line of the tree is a group, followed by the items that are directly in it. web and frontend have the same members, so they share a group. launch crosses web, so it's cut in two, and the note that begins with `!` says why. There's a longer example in demo/main.stet.
+
+An item can be anything that can be a Map's key, such as a text, a number or a record. A higher `priority` is stronger, and it's 0 if you leave it out. In a tie, the earlier set is stronger.
 
 | Call or field | What it gives |
 |-|-|
@@ -55,6 +57,8 @@ demo/main.stet is a longer example. An item can be anything that can be a Map's 
 | `tree.outline()` | The tree as text, for a person to read. |
 
 A `Conflict` has the names `stronger` and `weaker`, and the items `in_both`, `only_in_stronger` and `only_in_weaker`. `arrange` and `all_conflicts` fail with `DuplicateName` if two sets have the same name.
+
+`members` panics if you pass it an id that's past the end of the tree's groups. It can't tell if an id came from another tree. Under `must only panic explicitly`, test `id < tree.groups.size` before you call it.
 
 ## Letting a set choose
 To split some sets and set others aside, give a set its own `on_conflict`. One that has none follows the choice that you pass to `arrange`.
@@ -126,7 +130,7 @@ The set is mended if its changes times 100 are at most the allowance times its n
 
 The outcome is `:mended(group, correction, conflict)`. The `Correction` has the items `added`, and those `dropped` in the set's own order. The conflict is about the sets as you passed them. A mended group is as strong as its set, so weaker sets give way to it.
 
-Stronger sets are taken to be right. If the stale entry is in the stronger of two sets, it's the weaker that gets corrected to match, so give the lists that you trust a higher priority.
+**Have a person look over the drops before you make them.** Stronger sets are taken to be right, so it's always the weaker that gets corrected to match. If a stronger list lacks a true member, that member can be dropped from each list below it. Give the lists that you trust a higher priority.
 
 ## Quotes in the outline
 In the outline and in a conflict's text, these are put in double quotes, and any double quote inside is doubled:
@@ -142,51 +146,36 @@ All others are left unquoted, including records and pairs. A control character i
 
 This can't rule out every misreading. The item `Jo (ops), Al` still looks like two, and a name can hold the words of a note, such as `crosses`. So have a program read the fields, and not the text.
 
-## Speed
-Placing a set takes time in proportion to its size. If it crosses others, each of its pieces also costs up to the tree's depth. A million memberships take about a second, and 300,000 small sets need some 350 MB.
-
-Mending a million memberships with 1% stale takes well under a second. That's about as long as splitting them, or up to twice as long, as when they're nested a thousand deep.
-
-If the sets don't all come to the same choice, each one's items are also sorted, to find those with the same members. For a million memberships, that still takes about as long as splitting them all.
-
-When few pairs cross, `all_conflicts` takes about as long as `arrange`, however many sets are nested or identical. It slows down as more do. At worst, the cost of each membership grows with the square root of the number of conflicts. So 300,000 sets of one item, inside 100 large sets that all cross, take about 4 s. When most sets cross each other, the answer itself grows with the square of their number. Finding a conflict's three items can take a pass over all that the two sets share, but seldom does for near copies: a thousand of those, with a thousand items each, take about 2 s.
-
 ## What's proved
-A set is *in the way* of a weaker one if its group, mended or not, or one of its pieces, crosses that set.
+The package makes three promises, and each is proved:
 
-- The items beneath a kept set's group are exactly its members. So are those beneath a split set's pieces, each in one piece.
-- The items beneath a mended set's group are exactly its members, plus those reported added, less those reported dropped. Neither list repeats an item, or has one that makes no change.
+1. **The items beneath each accepted group are exactly its members.** For a kept set, those are its own items. A split set's pieces have exactly its items, each in one piece. A mended set's group has its items, plus those reported added, less those reported dropped.
+2. **A set is never split or set aside because of a lower-priority one.** Adding, removing or changing weaker sets, or their choices, has no effect on whether a set is kept, mended, split or set aside, which set it gives way to, which items it adds and drops, or which items are in each of its pieces.
+3. **Every conflict names one item in both sets and one that's in each alone.** That goes by the sets as you gave them.
+
+These are proved about the tree:
+- A group's parent is the smallest group that contains it, an item is listed at the deepest group that has it, and no two groups have the same members. `roots`, `children` and the items that `members` returns agree with that. `group_of` gives the group that lists an item, or none if no group does.
+- `outcomes` has your sets, strongest first, and no others. A group's `names` are the sets that were kept as it, its `piece_of` are those that have it as a piece, and its `mended` are those that were mended into it. Each of these lists is strongest first, and repeats no set. Every group has members, and at least one such label.
+- `unplaced` has each of your items that's in no group, once, and no other. Those are the ones whose sets were all set aside or dropped them.
+
+These are proved about giving way. A set is *in the way* of a weaker one if its group, mended or not, or one of its pieces, crosses that set. So a set that was set aside is in nobody's way.
 - A set with members is kept whole exactly if no stronger set is in its way. Otherwise it's mended if the allowance covers any mend that fits, or else split or set aside. Its conflict is with the strongest set in its way.
+- No mend exceeds the allowance, and no smaller one would fit. Ties are settled as described above. A correction lists no item twice, and none that makes no change.
+- Two items of a split set are in different pieces exactly if a stronger set's group or piece crosses the set and has just one of them. No cut into fewer pieces would fit with the stronger sets.
+
+These are proved about choices:
 - A set is split or set aside by its own choice, or by the one that you passed if it made none. But if stronger sets have the same members, the strongest of them decides in its place. So a set is never split while its copy is set aside.
 - The tree records that a set follows another exactly if it was split or set aside against its choice. That other is the strongest set with the same members. Putting this in the outline's note is only tested.
 - A set's choice has no effect on whether it's kept or mended, how it's mended, or which set it gives way to.
 - Giving every set the same choice is like passing that choice to `arrange`: each set has the same kind of outcome, gives way to the same set, and has the same corrections and the same items in its groups.
-- No mend exceeds the allowance, and no smaller one would fit. Ties are settled as described above.
-- Two items of a split set are in different pieces exactly if a stronger set's group or piece crosses the set and has just one of them. No cut into fewer pieces would fit with the stronger sets.
-- Adding, removing or changing weaker sets, or their choices, has no effect on whether a set is kept, mended, split or set aside, which set it gives way to, which items it adds and drops, or which items are in each of its pieces.
-- Every conflict names one item in both sets and one that's in each alone, by the sets as you gave them.
+
+And these are proved about the calls:
 - `all_conflicts` has each pair that crosses once, and no other.
-- A group's parent is the smallest group that contains it, an item is listed at the deepest group that has it, and no two groups have the same members. `roots`, `children` and the items that `members` returns agree with that. `group_of` gives the group that lists an item, or none if no group does.
-- `outcomes` has your sets and no others. A group's `names` are the sets that were kept as it, its `piece_of` are those that have it as a piece, and its `mended` are those that were mended into it. Each of these lists is strongest first, and repeats no set. Every group has members, and at least one such label.
-- `unplaced` has each of your items that's in no group, once, and no other. Those are the ones whose sets were all set aside or dropped them.
 - `arrange` and `all_conflicts` always end, and fail exactly if a name is repeated. Given enough memory they don't panic. Nor does `group_of`, or `members` when it's given one of the tree's ids.
 
-The claims are on `Hierarchy`, `arrange`, `all_conflicts`, `group_of` and `members`, and in laws.stet. rules.stet defines their terms. The proofs assume that Stet's own lists, maps, sets and sorts work as they claim to.
+The claims are on `Hierarchy`, `arrange`, `all_conflicts`, `group_of` and `members`, and in laws.stet. rules.stet defines their terms, and superseded.stet keeps some older ones for the programs that use them. The proofs assume that Stet's own lists, maps, sets and sorts work as they claim to.
 
-The list above is proved for three types of item: Int, Text, and a record of one Int and one Text. Other types run the same code.
-
-## Releasing your program
-Your release proves some of the package's claims again for your type of item, including all those that your own claims rely on. The first time, that takes about half a minute on four cores, or up to a minute and a half if you claim `never panics`.
-
-Such releases are tested with numbers, texts, pairs, lists, variants and records of up to 16 fields, including optional and nested ones. No type of item is known to fail, but that's only tested, so try a release early. These callers can't be released:
-- One that says `must not panic` or `must terminate`, since the package keeps its guards and has loops that only its claims show to end. Put `claim never panics` or `claim terminates` on your own function instead. `must only panic explicitly` works.
-- One that claims `terminates` of a function that calls `members` or `outline`.
-- One that claims `never panics` of arranging items of a recursive type, since comparing them could run out of stack. Add `except ["deep values"]`.
-- One whose claim rests on a law that compares two trees: `same_choices_agree`, `a_choice_changes_no_fit`, `one_choice_for_all` or either law in superseded.stet. They're proved here, but a release's search gave up on them for each type of item that was tried.
-- One that keeps a tree in a `const`. Arrange it when the program starts instead.
-
-## What's checked at run time
-`members` panics if you pass it an id that's past the end of the tree's groups. It can't tell if an id came from another tree. Under `must only panic explicitly`, test `id < tree.groups.size` before you call it.
+All of this is proved for three types of item: Int, Text, and a record of one Int and one Text. Other types run the same code.
 
 ## What's only tested
 These are compared with a plain model, on generated sets of up to 8 items and of up to 48, with and without choices of their own, and on every list of three sets drawn from four items:
@@ -206,3 +195,26 @@ Generated sets also check these:
 The wording of the outline and of a conflict, just which names and items are quoted, and the name in a `DuplicateName`, are checked on examples.
 
 Nothing about speed or memory is proved, nor that `members` and `outline` end. test/large.stet runs about a million memberships in each of 22 awkward shapes. In three of those few pairs cross, and it fails if `all_conflicts` takes much longer than `arrange`. Five are near copies, and it fails if they take much longer than sets that share one item. Six are mended, and it fails if that takes much longer than splitting them. Two have mixed choices, with the same limit.
+
+## Speed
+Placing a set takes time in proportion to its size. If it crosses others, each of its pieces also costs up to the tree's depth. A million memberships take about a second, and 300,000 small sets need some 350 MB.
+
+Mending a million memberships with 1% stale takes well under a second. That's about as long as splitting them, or up to twice as long, as when they're nested a thousand deep.
+
+An allowance can make arranging many times as slow where many sets each reach into many deep chains, even if nothing is mended. Take 62 chains of 125 nested sets, and 8,000 sets that each have the innermost item of 61 chains. Splitting them takes about 0.3 s, or about 3 s with an allowance of 20.
+
+If the sets don't all come to the same choice, each one's items are also sorted, to find those with the same members. For a million memberships, that still takes about as long as splitting them all.
+
+When few pairs cross, `all_conflicts` takes about as long as `arrange`, however many sets are nested or identical. It slows down as more do. At worst, the cost of each membership grows with the square root of the number of conflicts. So 300,000 sets of one item, inside 100 large sets that all cross, take about 4 s. When most sets cross each other, the answer itself grows with the square of their number. Finding a conflict's three items can take a pass over all that the two sets share, but seldom does for near copies: a thousand of those, with a thousand items each, take about 2 s.
+
+## Releasing your program
+Your release proves some of the package's claims again for your type of item, including all those that your own claims rely on. The first time, that takes about half a minute on four cores, or up to a minute and a half if you claim `never panics`.
+
+Such releases are tested with numbers, texts, pairs, lists, variants and records of up to 16 fields, including optional and nested ones. No type of item is known to fail, but that's only tested, so try a release early. These callers can't be released:
+- One that says `must not panic` or `must terminate`, since the package keeps its guards and has loops that only its claims show to end. Put `claim never panics` or `claim terminates` on your own function instead. `must only panic explicitly` works.
+- One that claims `terminates` of a function that calls `members` or `outline`.
+- One that claims `never panics` of arranging items of a recursive type, since comparing them could run out of stack. Add `except ["deep values"]`.
+- One whose claim rests on a law that compares two trees: `same_choices_agree`, `a_choice_changes_no_fit`, `one_choice_for_all` or either law in superseded.stet. They're proved here, but a release's search gave up on them for each type of item that was tried.
+- One that keeps a tree in a `const`. Arrange it when the program starts instead.
+
+`stet publish` passes for this package, but warns that importers must prove the claims that they rely on. Your release does that, as described above.
